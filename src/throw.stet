@@ -1,0 +1,79 @@
+// One trip of the die along the table, from a pause to the next landing.
+//
+// Time is counted in beats. The die rests for a while before each roll, and rests once more after
+// the last one before it counts as landed.
+import ./pose { Compass, Pose }
+
+// The die leans into a roll for the last few beats before it.
+const lean_beats = 8
+
+pub type Throw {
+  pub readonly start: Pose,
+  pub readonly rolls: List<Compass>,
+  pub readonly rest_beats: Size,
+  pub readonly pose: Pose,
+  pub readonly rolls_done: Size,
+  pub readonly beats_rested: Size,
+}
+  claim @rolls_done <= @rolls.size and @beats_rested <= @rest_beats
+  claim @rolls_done == @rolls.size or @beats_rested < @rest_beats
+  // The die lies as the preview said that it would.
+  claim @pose == after_rolls(@start, @rolls[..@rolls_done])
+
+spec fn after_rolls(start: Pose, rolls: [Compass]) -> Pose {
+  last = rolls.last() else return start
+  after_rolls(start, rolls[..rolls.size - 1]).rolled(last)
+}
+
+pub fn Throw.new(start: Pose, take rolls: List<Compass>, rest_beats: Size) -> Throw {
+  require rest_beats > 0
+
+  Throw { start, rolls, rest_beats, pose: start, rolls_done: 0, beats_rested: 0 }
+}
+
+// How the die lies after the first `count` rolls.
+pub fn Throw.preview(self, count: Size) -> Pose {
+  require count <= @rolls.size
+
+  claim result == after_rolls(@start, @rolls[..count])
+
+  var pose = @start
+  for at in 0..count {
+    invariant pose == after_rolls(@start, @rolls[..at])
+
+    pose = pose.rolled(@rolls[at])
+  }
+
+  pose
+}
+
+pub fn Throw.landing(self) -> Pose {
+  claim if @has_landed() { result == @pose }
+
+  @preview(@rolls.size)
+}
+
+pub fn Throw.has_landed(self) -> Bool { @beats_rested == @rest_beats }
+
+pub fn Throw.total_beats(self) -> Int { (@rolls.size + 1) * @rest_beats }
+
+pub fn Throw.beats_done(self) -> Int { @rolls_done * @rest_beats + @beats_rested }
+
+// The way that the die is leaning, if it's about to roll.
+pub fn Throw.lean(self) -> Compass? {
+  if @rest_beats - @beats_rested <= lean_beats { @rolls.get(@rolls_done) } else { none }
+}
+
+pub fn Throw.beat(edit self) {
+  require not @has_landed()
+
+  claim @start == old @start and @rolls == old @rolls
+
+  if @beats_rested + 1 == @rest_beats and @rolls_done < @rolls.size {
+    @pose = @pose.rolled(@rolls[@rolls_done])
+    @rolls_done += 1
+    @beats_rested = 0
+  } else {
+    @beats_rested += 1
+  }
+}
