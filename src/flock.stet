@@ -1,0 +1,120 @@
+// The twenty-one pips and their dog, and how each of them moves.
+import ./cube { Cell, Course, Face, Offset, neighbors }
+import ./pose { Pose }
+
+pub const pip_count = 21
+
+// How many cells away the dog scares a pip, in a straight line.
+const glare_range = 2
+
+type Pip = Int where 0 <= it < pip_count
+
+pub type Flock { pub readonly pips: [Cell; pip_count], pub readonly dog: Course }
+  // There are twenty-one pips, and each has a cell to itself.
+  claim @pips.size == 21
+  claim every a in 0..pip_count {
+    every b in 0..pip_count { a == b or @pips[a] != @pips[b] }
+  }
+  claim every pip in 0..pip_count { @pips[pip] != @dog.cell }
+
+// No pip has moved on the face that's against the felt, or off it, or onto it.
+pub spec fn felt_holds(before: Flock, after: Flock, felt: Face) -> Bool {
+  every pip in 0..pip_count {
+    if before.pips[pip].face == felt or after.pips[pip].face == felt {
+      after.pips[pip] == before.pips[pip]
+    }
+  }
+}
+
+fn spot(face: Face, x: Offset, y: Offset) -> Cell { Cell { face, x, y } }
+
+// An ordinary die, with the dog next to the ace.
+pub fn Flock.new() -> Flock {
+  pips = [
+    spot(:snow, 0, 0),
+    spot(:rose, -1, -1),
+    spot(:rose, 1, 1),
+    spot(:sky, -1, -1),
+    spot(:sky, 0, 0),
+    spot(:sky, 1, 1),
+    spot(:sand, -1, -1),
+    spot(:sand, -1, 1),
+    spot(:sand, 1, -1),
+    spot(:sand, 1, 1),
+    spot(:mint, -1, -1),
+    spot(:mint, -1, 1),
+    spot(:mint, 0, 0),
+    spot(:mint, 1, -1),
+    spot(:mint, 1, 1),
+    spot(:plum, -1, -1),
+    spot(:plum, -1, 0),
+    spot(:plum, -1, 1),
+    spot(:plum, 1, -1),
+    spot(:plum, 1, 0),
+    spot(:plum, 1, 1),
+  ]
+  Flock { pips, dog: Course { cell: spot(:snow, -1, -1), toward: :rose } }
+}
+
+pub fn Flock.count_on(self, face: Face) -> Size { @pips.count(cell => cell.face == face) }
+
+// Turns the dog that way, and takes a step unless a pip is in the way.
+pub fn Flock.walk_dog(edit self, toward: Face) {
+  require @dog.cell.face.borders(toward)
+
+  claim @pips == old @pips
+  claim {
+    turned = Course { cell: old @dog.cell, toward }
+    @dog == if @pips.has(turned.next().cell) { turned } else { turned.next() }
+  }
+
+  turned = Course { cell: @dog.cell, toward }
+  ahead = turned.next()
+  @dog = if @pips.has(ahead.cell) { turned } else { ahead }
+}
+
+// The cells where a pip is scared, each with the direction that leads away from the dog. The
+// farthest come first, so that a pip which is there makes room for the one behind it.
+pub fn Flock.glare(self) -> List<Course> {
+  var glare = List<Course>()
+  for toward in neighbors(@dog.cell.face) {
+    var course = Course { cell: @dog.cell, toward }
+    for _ in 0..glare_range {
+      course = course.next()
+      glare.push(course)
+    }
+  }
+
+  glare.reversed()
+}
+
+// Each pip in the dog's glare takes a step straight away from it, or else dodges to one side.
+pub fn Flock.flee(edit self, pose: Pose) {
+  claim felt_holds(old self, self, pose.bottom()) and @dog == old @dog
+
+  // They're all found before any moves, since one can dodge around a corner into the glare again.
+  scared = @glare().filter_map(away => (Pip(try @pips.find(away.cell)), away))
+  for (pip, away) in scared {
+    for way in [away, away.turned_left(), away.turned_right()] {
+      if @step_pip(pip, way.toward, pose.bottom()) { break }
+    }
+  }
+}
+
+// This is the only way that a pip moves. Returns false if it's pinned or its way is blocked.
+fn Flock.step_pip(edit self, pip: Pip, toward: Face, felt: Face) -> Bool {
+  require @pips[pip].face.borders(toward)
+
+  claim felt_holds(old self, self, felt) and @dog == old @dog
+  claim every other in 0..pip_count { other == pip or @pips[other] == (old @pips)[other] }
+  claim {
+    from = (old @pips)[pip]
+    @pips[pip] == if result { Course { cell: from, toward }.next().cell } else { from }
+  }
+
+  from = @pips[pip]
+  to = Course { cell: from, toward }.next().cell
+  if from.face == felt or to.face == felt or to == @dog.cell or @pips.has(to) { return false }
+  @pips[pip] = to
+  true
+}

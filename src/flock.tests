@@ -1,0 +1,70 @@
+import ./pose { upright }
+
+// A flock whose first pips are at `cells`. The rest are on plum, which an upright die pins.
+fn flock_with(dog: Cell, cells: [Cell]) -> Flock {
+  var pips = [dog; pip_count]
+  for pip in 0..pip_count {
+    pips[pip] = cells.get(pip) else spot(:plum, pip % 5 - 2, pip / 5 - 2)
+  }
+
+  Flock { pips, dog: Course { cell: dog, toward: neighbors(dog.face)[0] } }
+}
+
+fn after_fleeing(dog: Cell, cells: [Cell]) -> List<Cell> {
+  var flock = flock_with(dog, cells)
+  flock.flee(upright)
+  flock.pips[..cells.size]
+}
+
+test "the pips start as on an ordinary die" {
+  flock = Flock.new()
+  expect Face.all.map(face => flock.count_on(face)).sorted() == [1, 2, 3, 4, 5, 6]
+  expect Face.all.all(face => flock.count_on(face) + flock.count_on(face.opposite()) == 7)
+}
+
+test "the dog stops at a pip, and turns as it crosses an edge" {
+  var flock = flock_with(spot(:snow, 2, 0), [spot(:snow, 1, 0)])
+  flock.walk_dog(:mint)
+  expect flock.dog == Course { cell: spot(:snow, 2, 0), toward: :mint }
+  flock.walk_dog(:rose)
+  expect flock.dog == Course { cell: spot(:rose, 0, 2), toward: :plum }
+}
+
+test "a pip flees only if the dog is within two cells in a straight line" {
+  dog = spot(:snow, -2, 0)
+  expect after_fleeing(dog, [spot(:snow, -1, 0)]) == [spot(:snow, 0, 0)]
+  expect after_fleeing(dog, [spot(:snow, 0, 0)]) == [spot(:snow, 1, 0)]
+  expect after_fleeing(dog, [spot(:snow, -2, -1)]) == [spot(:snow, -2, -2)]
+  expect after_fleeing(dog, [spot(:snow, 1, 0)]) == [spot(:snow, 1, 0)]
+  expect after_fleeing(dog, [spot(:snow, -1, 1)]) == [spot(:snow, -1, 1)]
+}
+
+test "two pips in a row run together" {
+  expect after_fleeing(spot(:snow, -2, 0), [spot(:snow, -1, 0), spot(:snow, 0, 0)])
+    == [spot(:snow, 0, 0), spot(:snow, 1, 0)]
+}
+
+test "a pip flees over an edge, and the glare follows it" {
+  expect after_fleeing(spot(:snow, 1, 1), [spot(:snow, 2, 1)]) == [spot(:rose, 1, 2)]
+  expect after_fleeing(spot(:snow, 1, 1), [spot(:rose, 1, 2)]) == [spot(:rose, 1, 1)]
+}
+
+test "a blocked pip dodges left, or else right, or else stays" {
+  dog = spot(:snow, -2, 0)
+  crowd = [spot(:snow, 0, 0), spot(:snow, 1, 0), spot(:snow, 0, 1), spot(:snow, 0, -1)]
+  expect after_fleeing(dog, crowd[..2])[0] == spot(:snow, 0, 1)
+  expect after_fleeing(dog, crowd[..3])[0] == spot(:snow, 0, -1)
+  expect after_fleeing(dog, crowd) == crowd
+}
+
+test "a pip that's driven at the felt runs along the rim" {
+  expect after_fleeing(spot(:rose, 0, -1), [spot(:rose, 0, -2)]) == [spot(:rose, 1, -2)]
+}
+
+test "a pinned pip ignores the dog until its face is lifted" {
+  var flock = flock_with(spot(:plum, 2, 2), [spot(:plum, 1, 2)])
+  flock.flee(upright)
+  expect flock.pips[0] == spot(:plum, 1, 2)
+  flock.flee(upright.rolled(:north))
+  expect flock.pips[0] == spot(:plum, 0, 2)
+}
