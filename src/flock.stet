@@ -1,6 +1,6 @@
 // The twenty-one pips and their dog, and how each of them moves.
-import ./cube { Cell, Course, Face, Offset, neighbors }
-import ./pose { Pose }
+import ./cube { Cell, Course, Face, Offset, neighbors, radius }
+import ./pose { Compass, Pose }
 
 pub const pip_count = 21
 
@@ -10,8 +10,7 @@ const glare_range = 2
 type Pip = Int where 0 <= it < pip_count
 
 pub type Flock { pub readonly pips: [Cell; pip_count], pub readonly dog: Course }
-  // There are twenty-one pips, and each has a cell to itself.
-  claim @pips.size == 21
+  // Each pip has a cell to itself.
   claim every a in 0..pip_count {
     every b in 0..pip_count { a == b or @pips[a] != @pips[b] }
   }
@@ -97,6 +96,22 @@ pub fn Flock.flee(edit self, pose: Pose) {
   for (pip, away) in scared {
     for way in [away, away.turned_left(), away.turned_right()] {
       if @step_pip(pip, way.toward, pose.bottom()) { break }
+    }
+  }
+}
+
+// Each pip that's on a slope slips one cell down it.
+pub fn Flock.slide(edit self, pose: Pose, lean: Compass?) {
+  claim felt_holds(old self, self, pose.bottom()) and @dog == old @dog
+
+  // The lowest go first, so that a stack comes down together.
+  start = @pips
+  for height in 0..=2 * radius {
+    for pip in 0..pip_count {
+      downhill = pose.downhill(start[pip].face, lean) else continue
+      if start[pip].offset(downhill) == radius - height {
+        _ = @step_pip(pip, downhill, pose.bottom())
+      }
     }
   }
 }

@@ -1,3 +1,4 @@
+import random
 import ./pose { upright }
 
 // A flock whose first pips are at `cells`. The rest are on plum, which an upright die pins.
@@ -67,4 +68,77 @@ test "a pinned pip ignores the dog until its face is lifted" {
   expect flock.pips[0] == spot(:plum, 1, 2)
   flock.flee(upright.rolled(:north))
   expect flock.pips[0] == spot(:plum, 0, 2)
+}
+
+fn after_sliding(lean: Compass?, cells: [Cell]) -> List<Cell> {
+  var flock = flock_with(spot(:mint, 0, 0), cells)
+  flock.slide(upright, lean)
+  flock.pips[..cells.size]
+}
+
+test "a stack slides down a side together, and comes to rest on the rim" {
+  expect after_sliding(none, [spot(:rose, 0, 2), spot(:rose, 0, 1)])
+    == [spot(:rose, 0, 1), spot(:rose, 0, 0)]
+  resting = [spot(:rose, 0, -1), spot(:rose, 0, -2)]
+  expect after_sliding(none, resting) == resting
+}
+
+test "a pip doesn't slide through the dog" {
+  expect after_sliding(none, [spot(:mint, 1, 0)]) == [spot(:mint, 1, 0)]
+}
+
+test "the top is level until the die leans, and then it spills over the leading edge" {
+  cells = [spot(:snow, 0, 0), spot(:snow, 2, 1)]
+  expect after_sliding(none, cells) == cells
+  expect after_sliding(:east, cells) == [spot(:snow, 1, 0), spot(:rose, 1, 2)]
+}
+
+// All of the pips and the dog, crowded around one corner of the die.
+fn crowd(seed: u32) -> Flock {
+  var cells = List<Cell>(), rng = random.new(seed)
+  for face in [Face.snow, :rose, :sky] {
+    for at in 0..16 { cells.push(spot(face, at % 4 - 1, at / 4 - 1)) }
+  }
+
+  rng.shuffle(edit cells)
+  flock_with(cells[pip_count], cells[..pip_count])
+}
+
+test "in a crowd, only scared pips move, by one step that isn't toward the dog" (
+  seed: u32,
+  pose: Pose,
+) {
+  before = crowd(seed)
+  var after = copy before
+  after.flee(pose)
+  for pip, cell in before.pips {
+    if after.pips[pip] == cell { continue }
+    expect before.glare().any(
+      away => away.cell == cell
+        and [away, away.turned_left(), away.turned_right()].any(
+          way => way.next().cell == after.pips[pip]
+        )
+    )
+  }
+}
+
+test "in a crowd, a pip on a side drops one cell unless something holds it up" (
+  seed: u32,
+  pose: Pose,
+) {
+  before = crowd(seed)
+  var after = copy before
+  after.slide(pose, none)
+  for pip, cell in before.pips {
+    if not cell.face.borders(pose.top) {
+      expect after.pips[pip] == cell
+      continue
+    }
+
+    below = Course { cell, toward: pose.bottom() }.next().cell
+    is_held = below.face == pose.bottom()
+      or below == before.dog.cell
+      or (before.pips.find(below) is some(under) and after.pips[under] == below)
+    expect after.pips[pip] == if is_held { cell } else { below }
+  }
 }

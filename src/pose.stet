@@ -36,6 +36,13 @@ pub fn Pose.rolled(self, way: Compass) -> Pose {
   Pose { top: @side(way).opposite(), east }
 }
 
+// Which way things slide on that face. The sides slope to the felt, and the top is level unless the
+// die is leaning.
+pub fn Pose.downhill(self, face: Face, lean: Compass?) -> Face? {
+  if face == @bottom() { return none }
+  if face == @top { @side(try lean) } else { @bottom() }
+}
+
 test "a roll to the east brings the west face to the top" {
   expect upright.rolled(:east) == Pose { top: :mint, east: :snow }
 }
