@@ -1,0 +1,65 @@
+// A throw, the flock that rides it and the number that's promised for its landing.
+import random { Rng }
+import ./flock { Flock, felt_holds }
+import ./pose { Compass, Pose }
+import ./throw { Throw }
+
+// Pips flee at every beat, but slide more slowly, so the dog can drive them uphill.
+const beats_per_slide = 4
+
+pub type Promise = Int where 1 <= it <= 6
+
+pub data Round { flock: Flock, throw: Throw, promise: Promise }
+
+// `reach` is how far the promise may be from what would land if the dog kept still.
+data Difficulty { rolls: Size, rest_beats: Size, reach: Size }
+
+table difficulty(streak: Size) -> Difficulty {
+  0       => Difficulty { rolls: 1, rest_beats: 48, reach: 1 }
+  1..=2   => Difficulty { rolls: 2, rest_beats: 32, reach: 1 }
+  3..=5   => Difficulty { rolls: 2, rest_beats: 28, reach: 2 }
+  6..=9   => Difficulty { rolls: 3, rest_beats: 20, reach: 2 }
+  10..=14 => Difficulty { rolls: 4, rest_beats: 16, reach: 3 }
+  else    => Difficulty { rolls: 4, rest_beats: 12, reach: 4 }
+}
+
+// Makes up the round that follows a streak of this length.
+pub fn deal(edit rng: Rng, flock: Flock, pose: Pose, streak: Size) -> Round {
+  claim result.flock == flock and result.throw.pose == pose and not result.throw.has_landed()
+
+  level = difficulty(streak)
+  throw = Throw.new(pose, choose_rolls(edit rng, level.rolls), level.rest_beats)
+  Round { flock, throw, promise: choose_promise(edit rng, idle_count(flock, throw), level.reach) }
+}
+
+// A thrown die has momentum, so it may veer but never doubles back.
+fn choose_rolls(edit rng: Rng, count: Size) -> List<Compass> {
+  bearing = rng.below(4)
+  List.filled_by(count, _ => Compass.all[(bearing + rng.below(2)) % 4])
+}
+
+fn choose_promise(edit rng: Rng, idle: Size, reach: Size) -> Promise {
+  numbers: [Promise; 6] = [1, 2, 3, 4, 5, 6]
+  near = numbers.filter(number => 1 <= (number - idle).abs() <= reach)
+
+  // If the face is so crowded that no number is in reach, six is the nearest.
+  rng.choice(near) else 6
+}
+
+// How many pips would land on top if the dog kept still.
+fn idle_count(start: Flock, take throw: Throw) -> Size {
+  var flock = start
+  while not throw.has_landed() { beat(edit flock, edit throw) }
+  flock.count_on(throw.pose.top)
+}
+
+// Moves the pips and then the die on by one beat.
+pub fn beat(edit flock: Flock, edit throw: Throw) {
+  require not throw.has_landed()
+
+  claim felt_holds(old flock, flock, (old throw).pose.bottom())
+
+  if (throw.beats_rested + 1) % beats_per_slide == 0 { flock.slide(throw.pose, throw.lean()) }
+  flock.flee(throw.pose)
+  throw.beat()
+}

@@ -1,0 +1,33 @@
+import ./cube { Cell }
+import ./pose { upright }
+
+test "left alone, the ace slides two cells as the die leans, and stops when it's pinned" {
+  var flock = Flock.new(), throw = Throw.new(upright, [:east, :east], 12)
+  for _ in 0..7 { beat(edit flock, edit throw) }
+  expect flock.pips[0] == Cell { face: :snow, x: 0, y: 0 }
+  for _ in 7..12 { beat(edit flock, edit throw) }
+  expect flock.pips[0] == Cell { face: :snow, x: 2, y: 0 }
+  for _ in 12..36 { beat(edit flock, edit throw) }
+  expect flock.pips[0] == Cell { face: :snow, x: 2, y: 0 }
+}
+
+test "a dog that keeps still never keeps a promise" (seed: u32, pose: Pose, streak: u8) {
+  var rng = random.new(seed)
+  var round = deal(edit rng, Flock.new(), pose, streak)
+  while not round.throw.has_landed() { beat(edit round.flock, edit round.throw) }
+  expect round.flock.count_on(round.throw.pose.top) != round.promise
+}
+
+test "a throw never doubles back" (seed: u32) {
+  var rng = random.new(seed)
+  rolls = choose_rolls(edit rng, 4)
+  expect not (rolls.has(:north) and rolls.has(:south))
+  expect not (rolls.has(:east) and rolls.has(:west))
+}
+
+test "a bare face and a crowded one get the nearest promise" (seed: u32) {
+  var rng = random.new(seed)
+  expect choose_promise(edit rng, 0, 1) == 1
+  expect choose_promise(edit rng, 6, 1) == 5
+  expect choose_promise(edit rng, 21, 4) == 6
+}
