@@ -1,0 +1,101 @@
+// A sitting: rounds one after another, their verdicts and the streak. It knows nothing about the
+// screen or the clock.
+import random { Rng }
+import ./cube { Face }
+import ./flock { Flock, felt_holds }
+import ./pose { upright }
+import ./round { Round }
+
+// A round waits until the player is ready, and again while it's paused. When it lands, its promise
+// is either kept or broken.
+pub type Phase = waiting | rolling | kept | broken
+
+pub type Game {
+  pub readonly round: Round,
+  pub readonly phase: Phase = :waiting,
+  pub readonly streak: Size = 0,
+  pub readonly best: Size = 0,
+  rng: Rng,
+}
+  // There's a verdict exactly when the die has landed, and only the pips on top decide it.
+  claim (@phase is :kept | :broken) == @round.throw.has_landed()
+  claim if @phase is :kept { pips_on_top(@round) == @round.promise }
+  claim if @phase is :broken { pips_on_top(@round) != @round.promise }
+  claim @streak <= @best
+  // Only a new die frees the pips that are against the felt, or ends a streak.
+  claim every method except [restart] {
+    felt_holds(old @round.flock, @round.flock, (old @round.throw.pose).bottom())
+      and @streak >= old @streak
+  }
+  // The preview and the promise don't change during a round, and nor does its verdict.
+  claim every method except [next_round, restart] {
+    @round.promise == old @round.promise
+      and @round.throw.start == old @round.throw.start
+      and @round.throw.rolls == old @round.throw.rolls
+      and (not (old @round.throw).has_landed() or @phase == old @phase)
+  }
+
+spec fn pips_on_top(current: Round) -> Int {
+  current.flock.pips.count(cell => cell.face == current.throw.pose.top)
+}
+
+pub fn Game.new(seed: u64) -> Game {
+  var rng = random.new(seed)
+  first = round.deal(edit rng, Flock.new(), upright, 0)
+  Game { round: first, rng }
+}
+
+// A step also sets a waiting die rolling.
+pub fn Game.walk_dog(edit self, toward: Face) {
+  require @round.flock.dog.cell.face.borders(toward)
+
+  if @round.throw.has_landed() { return }
+  @phase = :rolling
+  @round.flock.walk_dog(toward)
+}
+
+pub fn Game.toggle_pause(edit self) {
+  match @phase {
+    :waiting => @phase = :rolling
+    :rolling => @phase = :waiting
+    :kept | :broken => {}
+  }
+}
+
+// Lets one beat of time pass, and judges the landing if it comes.
+pub fn Game.beat(edit self) {
+  claim @streak == old @streak + if old @phase == :rolling and @phase == :kept { 1 } else { 0 }
+
+  if @phase is not :rolling { return }
+  round.beat(edit @round.flock, edit @round.throw)
+  if not @round.throw.has_landed() { return }
+
+  if @round.flock.count_on(@round.throw.pose.top) == @round.promise {
+    @phase = :kept
+    @streak += 1
+    @best = max(@best, @streak)
+  } else {
+    @phase = :broken
+  }
+}
+
+// The next throw starts with the die, the pips and the dog just as they landed.
+pub fn Game.next_round(edit self) {
+  proved require @phase is :kept
+
+  claim @round.flock == old @round.flock and @round.throw.pose == old @round.throw.pose
+
+  @round = round.deal(edit @rng, @round.flock, @round.throw.pose, @streak)
+  @phase = :waiting
+}
+
+// Starts a new streak with an ordinary die.
+pub fn Game.restart(edit self) {
+  proved require @phase is :broken
+
+  claim @streak == 0 and @best == old @best
+
+  @round = round.deal(edit @rng, Flock.new(), upright, 0)
+  @phase = :waiting
+  @streak = 0
+}

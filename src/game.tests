@@ -1,0 +1,50 @@
+import ./cube { neighbors }
+import ./sheepdog
+
+fn land(edit game: Game) {
+  while game.phase is :rolling { game.beat() }
+}
+
+test "nothing moves until the player starts, or while the game is paused" {
+  var game = Game.new(1)
+  dealt = game.round
+  game.beat()
+  expect game.round == dealt
+  game.walk_dog(:mint)
+  game.beat()
+  game.toggle_pause()
+  game.beat()
+  expect game.round.throw.beats_done() == 1
+}
+
+test "a streak lasts until a landing is wrong, and the best one is remembered" {
+  var game = Game.new(1)
+  for _ in 0..2 {
+    sheepdog.play_round(edit game)
+    game.next_round()
+  }
+
+  game.toggle_pause()
+  land(edit game)
+  expect game.phase is :broken and game.streak == 2
+
+  landed = game.round
+  for toward in neighbors(landed.flock.dog.cell.face) { game.walk_dog(toward) }
+  game.toggle_pause()
+  game.beat()
+  expect game.phase is :broken and game.round == landed
+
+  game.restart()
+  expect game.streak == 0 and game.best == 2 and game.round.flock == Flock.new()
+}
+
+test "a dog that takes one step a beat can keep a streak through every difficulty" {
+  var game = Game.new(u64(each(1..=3)))
+  for _ in 0..18 {
+    sheepdog.play_round(edit game)
+    expect game.phase is :kept
+    game.next_round()
+  }
+
+  expect game.streak == 18
+}
