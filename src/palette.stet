@@ -1,0 +1,25 @@
+// The game's colors. Color is only a help, since all that the player needs is in the text too.
+import extra/tui { Color, Style }
+import ./cube { Face }
+
+pub const ink = Color.numbered(16)
+pub const faint_ink = Color.numbered(245)
+pub const alarm = Color.numbered(160)
+pub const felt = Color.numbered(22)
+pub const felt_nap = Color.numbered(28)
+pub const chalk = Color.numbered(252)
+pub const glare = Color.numbered(221)
+
+pub const dog = Style { color: :numbered(231), background: :numbered(130), bold: true }
+pub const gold = Style { color: :numbered(214), bold: true }
+pub const good = Style { color: :green, bold: true }
+pub const bad = Style { color: :red, bold: true }
+
+pub table tint(face: Face) -> Color {
+  :snow => :numbered(255)
+  :plum => :numbered(183)
+  :rose => :numbered(217)
+  :mint => :numbered(158)
+  :sky  => :numbered(153)
+  :sand => :numbered(187)
+}
