@@ -4,12 +4,14 @@ import extra/tui { Frame, Key, Style }
 import ./board
 import ./game { Game }
 import ./palette
+import ./sidebar
 import ./unfolding { Arrow, panel }
 
 const beat_time = 250ms
 
 const screen_columns = 80
 const screen_rows = 23
+const sidebar_column = board.columns + 2
 
 table keys_for(arrow: Arrow) -> [Key; 3] {
   :up    => [:up, :char('w'), :char('k')]
@@ -56,8 +58,9 @@ fn handle_events(edit playing: Game) {
 fn draw(playing: Game) -> Frame {
   var frame = Frame.new((screen_columns, screen_rows))
   frame.put_frame(0, 1, board.draw(playing.round))
+  frame.put_frame(sidebar_column, 1, sidebar.draw(playing.round))
   frame.put(2, 0, "PIPS ON THE MOVE", palette.gold)
-  frame.put(board.columns + 3, 0, "Streak {playing.streak}   Best {playing.best}", Style {
+  frame.put(sidebar_column, 0, "Streak {playing.streak}   Best {playing.best}", Style {
     bold: true,
   })
 

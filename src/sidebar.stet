@@ -1,0 +1,134 @@
+// Draws what's coming: the promise, the time that's left and the die's path along the table.
+import extra/tui { Frame, Style }
+import ./palette
+import ./pose { Compass }
+import ./round { Promise, Round }
+import ./throw { Throw }
+import ./unfolding { Arrow, Square }
+
+const columns = 27
+const rows = 19
+
+// The table has room for the five resting places of the longest throw.
+const table_rows = 10
+const tile_columns = 5
+const tile_rows = 2
+
+pub fn draw(current: Round) -> Frame {
+  var frame = Frame.new((columns, rows))
+  draw_promise(edit frame, 1, current)
+  draw_time(edit frame, 5, current.throw)
+  frame.put_frame(0, 8, draw_table(current.throw))
+  frame
+}
+
+table face_picture(number: Promise) -> [Str; 3] {
+  1 => ["     ", "  ●  ", "     "]
+  2 => ["    ●", "     ", "●    "]
+  3 => ["    ●", "  ●  ", "●    "]
+  4 => ["●   ●", "     ", "●   ●"]
+  5 => ["●   ●", "  ●  ", "●   ●"]
+  6 => ["●   ●", "●   ●", "●   ●"]
+}
+
+fn draw_promise(edit frame: Frame, row: Int, current: Round) {
+  pen = current.throw.landing().top
+  for at, line in face_picture(current.promise) {
+    frame.put(0, row + at, " {line} ", Style { color: palette.ink, background: palette.tint(pen) })
+  }
+
+  count = current.flock.count_on(pen)
+  frame.put(9, row, "Promised: {current.promise}", palette.gold)
+  frame.put(9, row + 1, "Now on {pen.name}: {count}", Style {})
+  frame.put(
+    9,
+    row + 2,
+    advice(count, current.promise),
+    if count == current.promise { palette.good } else { palette.bad },
+  )
+}
+
+fn advice(count: Size, promise: Promise) -> Text {
+  if count < promise { return "Herd {promise - count} in" }
+  if count > promise { "Chase {count - promise} out" } else { "Just right!" }
+}
+
+table arrow_for(way: Compass) -> Arrow {
+  :north => :up
+  :east  => :right
+  :south => :down
+  :west  => :left
+}
+
+// A bar that fills until the landing, with an arrow where each roll comes.
+fn draw_time(edit frame: Frame, row: Int, throw: Throw) {
+  frame.put(0, row, next_event(throw), if throw.lean() is none { Style {} } else { palette.gold })
+  frame.put(0, row + 1, "─".repeat(columns), Style { dim: true })
+  frame.put(
+    0,
+    row + 1,
+    "━".repeat(columns * throw.beats_done() / throw.total_beats()),
+    palette.gold,
+  )
+  for at, way in throw.rolls {
+    column = columns * (at + 1) / (throw.rolls.size + 1)
+    frame.put(column, row + 1, arrow_for(way).symbol, Style { bold: true })
+  }
+}
+
+fn next_event(throw: Throw) -> Text {
+  if throw.has_landed() { return "Landed" }
+  if throw.lean() is some(way) { return "Tipping {way.name}!" }
+  if throw.rolls.get(throw.rolls_done) is some(way) {
+    "Next roll: {way.name}"
+  } else {
+    "Settling to land…"
+  }
+}
+
+// The table from above. Each tile is a place where the die rests, named for the face then on top.
+fn draw_table(throw: Throw) -> Frame {
+  var frame = Frame.new((columns, table_rows))
+  for row in 0..table_rows {
+    frame.put(0, row, " ".repeat(columns), Style { background: palette.felt })
+  }
+
+  var end = Square { column: 0, row: 0 }
+  var path: List<Square> = [end]
+  for way in throw.rolls {
+    end = end.moved(arrow_for(way), 1)
+    path.push(end)
+  }
+
+  // A throw never doubles back, so centering its two ends centers all of it.
+  left = (columns - (end.column + 1) * tile_columns) / 2
+  top = (table_rows - (end.row + 1) * tile_rows) / 2
+  for stop, place in path {
+    draw_tile(
+      edit frame,
+      left + place.column * tile_columns,
+      top + place.row * tile_rows,
+      throw,
+      stop,
+    )
+  }
+
+  frame
+}
+
+fn draw_tile(edit frame: Frame, column: Int, row: Int, throw: Throw, stop: Size) {
+  face = throw.preview(stop).top
+  style = if stop < throw.rolls_done {
+    Style { color: palette.faint_ink, background: palette.felt }
+  } else {
+    Style { color: palette.ink, background: palette.tint(face) }
+  }
+
+  onward = if throw.rolls.get(stop) is some(way) { arrow_for(way).symbol } else { "★" }
+  frame.put(column, row, " {face.name}".pad_end(tile_columns), style)
+  if stop == throw.rolls_done {
+    frame.put(column, row + 1, "[ {onward} ]", palette.dog)
+  } else {
+    frame.put(column, row + 1, "  {onward}  ", style)
+  }
+}
