@@ -9,6 +9,9 @@ import ./unfolding { Arrow, panel }
 
 const beat_time = 250ms
 
+// Each press of Enter skips a second, for when the herding is done early.
+const hurry_beats = 4
+
 const screen_columns = 80
 const screen_rows = 23
 const sidebar_column = board.columns + 2
@@ -52,6 +55,10 @@ fn handle_events(edit playing: Game) {
     }
   }
 
+  if ui.is_pressed(:enter) {
+    for _ in 0..hurry_beats { playing.beat() }
+  }
+
   if playing.phase is :rolling and ui.every("beat", beat_time) { playing.beat() }
 }
 
@@ -69,7 +76,7 @@ fn draw(playing: Game) -> Frame {
   frame.put(
     2,
     screen_rows - 1,
-    "arrows, wasd or hjkl: run   space: pause or go on   q: quit",
+    "arrows, wasd or hjkl: run   enter: hurry   space: pause or go on   q: quit",
     Style { dim: true },
   )
   frame

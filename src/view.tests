@@ -54,6 +54,16 @@ test "time runs from the first move, and space pauses it" {
   expect sitting.screen().contains("Paused") and sitting.playing.round.throw.beats_done() == 3
 }
 
+test "hurrying ends a round just as waiting does, and stops at the verdict" {
+  var hurried = Sitting.new(), patient = Sitting.new()
+  hurried.press("d\r")
+  expect hurried.playing.round.throw.beats_done() == 4
+  hurried.press("\r".repeat(40))
+  patient.press("d")
+  patient.wait(160)
+  expect hurried.screen().contains("Landed") and hurried.screen() == patient.screen()
+}
+
 test "a round is won by keys, the next is lost, and space brings a new die" {
   var sitting = Sitting.new()
   for toward in sheepdog.winning_walk(sitting.playing) {

@@ -28,8 +28,12 @@ fn main() {
   var screen = tui.Pane.new(80, 24, 0)
   wait_for(terminal, edit screen, "Move to start")
 
-  // A dog that keeps still loses, whatever was dealt.
+  // The time bar starts to fill by itself.
   terminal.add(" ".bytes)
+  wait_for(terminal, edit screen, "━")
+
+  // A dog that keeps still loses, whatever was dealt.
+  terminal.add("\r".repeat(30).bytes)
   wait_for(terminal, edit screen, "The streak ends at 0.")
   terminal.add("q".bytes)
 
