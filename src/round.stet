@@ -7,6 +7,8 @@ import ./throw { Throw }
 // Pips flee at every beat, but slide more slowly, so the dog can drive them uphill.
 const beats_per_slide = 4
 
+const max_redeals = 20
+
 pub type Promise = Int where 1 <= it <= 6
 
 pub data Round { flock: Flock, throw: Throw, promise: Promise }
@@ -20,7 +22,7 @@ table difficulty(streak: Size) -> Difficulty {
   3..=5   => Difficulty { rolls: 2, rest_beats: 28, reach: 2 }
   6..=9   => Difficulty { rolls: 3, rest_beats: 20, reach: 2 }
   10..=14 => Difficulty { rolls: 4, rest_beats: 16, reach: 3 }
-  else    => Difficulty { rolls: 4, rest_beats: 12, reach: 4 }
+  else    => Difficulty { rolls: 4, rest_beats: 12, reach: 3 }
 }
 
 // Makes up the round that follows a streak of this length.
@@ -28,8 +30,19 @@ pub fn deal(edit rng: Rng, flock: Flock, pose: Pose, streak: Size) -> Round {
   claim result.flock == flock and result.throw.pose == pose and not result.throw.has_landed()
 
   level = difficulty(streak)
-  throw = Throw.new(pose, choose_rolls(edit rng, level.rolls), level.rest_beats)
+  var throw = choose_throw(edit rng, pose, level)
+
+  // Pips bunch up over a long streak, so avoid a face that can't be brought down to six in time.
+  for _ in 0..max_redeals {
+    if idle_count(flock, copy throw) <= 6 + level.reach { break }
+    throw = choose_throw(edit rng, pose, level)
+  }
+
   Round { flock, throw, promise: choose_promise(edit rng, idle_count(flock, throw), level.reach) }
+}
+
+fn choose_throw(edit rng: Rng, pose: Pose, level: Difficulty) -> Throw {
+  Throw.new(pose, choose_rolls(edit rng, level.rolls), level.rest_beats)
 }
 
 // A thrown die has momentum, so it may veer but never doubles back.

@@ -31,3 +31,13 @@ test "a bare face and a crowded one get the nearest promise" (seed: u32) {
   expect choose_promise(edit rng, 6, 1) == 5
   expect choose_promise(edit rng, 21, 4) == 6
 }
+
+test "promises stay in reach as the pips bunch up" {
+  var rng = random.new(each(0..10)), flock = Flock.new(), pose = upright
+  for _ in 0..40 {
+    var round = deal(edit rng, flock, pose, 1)
+    while not round.throw.has_landed() { beat(edit round.flock, edit round.throw) }
+    (flock, pose) = (round.flock, round.throw.pose)
+    expect (flock.count_on(pose.top) - round.promise).abs() == 1
+  }
+}
