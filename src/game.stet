@@ -22,10 +22,13 @@ pub type Game {
   claim if @phase is :kept { pips_on_top(@round) == @round.promise }
   claim if @phase is :broken { pips_on_top(@round) != @round.promise }
   claim @streak <= @best
-  // Only a new die frees the pips that are against the felt, or ends a streak.
+  // Only a new die frees the pips that are against the felt.
   claim every method except [restart] {
     felt_holds(old @round.flock, @round.flock, (old @round.throw.pose).bottom())
-      and @streak >= old @streak
+  }
+  // The streak grows by one for each promise that's kept, and for nothing else.
+  claim every method except [restart] {
+    @streak == old @streak + if old @phase != :kept and @phase == :kept { 1 } else { 0 }
   }
   // The preview and the promise don't change during a round, and nor does its verdict.
   claim every method except [next_round, restart] {
@@ -64,8 +67,6 @@ pub fn Game.toggle_pause(edit self) {
 
 // Lets one beat of time pass, and judges the landing if it comes.
 pub fn Game.beat(edit self) {
-  claim @streak == old @streak + if old @phase == :rolling and @phase == :kept { 1 } else { 0 }
-
   if @phase is not :rolling { return }
   round.beat(edit @round.flock, edit @round.throw)
   if not @round.throw.has_landed() { return }

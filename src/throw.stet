@@ -68,6 +68,8 @@ pub fn Throw.beat(edit self) {
   require not @has_landed()
 
   claim @start == old @start and @rolls == old @rolls
+  claim @beats_done() == (old self).beats_done() + 1 and @total_beats() == (old self).total_beats()
+  claim @has_landed() == (@beats_done() == @total_beats())
 
   if @beats_rested + 1 == @rest_beats and @rolls_done < @rolls.size {
     @pose = @pose.rolled(@rolls[@rolls_done])
