@@ -12,3 +12,15 @@
 5. The die rolls just as the preview showed.
 6. Pips run away from the dog and slide downhill, and otherwise keep still.
 7. The screen shows every pip where it really is, and the dog goes the way that I press.
+
+## Other rules
+- A face is 5 by 5 cells. Each streak starts from an ordinary die, and after that the pips and the dog stay where they landed.
+- Time runs at four beats a second. The dog takes one step for each key, at once, and a pip blocks it.
+- The glare reaches two cells in each of four straight lines, over edges too. At each beat a pip in it steps straight away, or if that's blocked to its left, or else to its right.
+- Pips slide one cell a second. The die leans for the two seconds before each roll, and only then does the top slope.
+- After its last roll the die settles for as long as it rested between rolls, and is then judged.
+- A throw never doubles back. It has one roll and lasts 24 seconds at first, and by a streak of 15 has four rolls and lasts 15 seconds.
+- A promise is from 1 to 6, and is never what would land if the dog kept still. It's within 1 of that at first, 2 from a streak of 3, and 3 from a streak of 10. If every throw that's tried lands on a face too crowded for that, it's 6.
+- The die is unfolded afresh for each round, around the face that will land on top.
+- The game stands still while the terminal is too small.
+- The best streak lasts until the program ends. Nothing is saved.

@@ -9,7 +9,7 @@ import ./view
 
 // Herd the spots of a tumbling die, so that the promised number is on top when it lands.
 data Options is cli.Cli {
-  seed: u64?,  // deal the same throws each time
+  seed: u64?,  // get the same deals for the same play
 }
 
 // How long the program has to finish after a signal such as SIGTERM.

@@ -36,3 +36,10 @@ test "it says so if there's no terminal" {
   Terminal.attached = false
   expect main() == 1 and Log.lines.any(line => line.contains("can't use the terminal"))
 }
+
+test "a seed chooses the throws" {
+  run_as_written()
+  Stdin.after(1s, "q")
+  with Env = FakeEnv { arguments: ["--seed", "5"] } { expect main() == 0 }
+  expect Stdout.out.contains("Have exactly 4 on sky")
+}

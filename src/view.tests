@@ -99,3 +99,12 @@ test "a screen of any size can be drawn" (columns: u8, rows: u8) {
   sitting.session.resize((Int(columns), Int(rows)))
   expect sitting.screen().contains("PIPS") == (columns >= 80 and rows >= 23)
 }
+
+test "over an edge that was cut, the dog comes out on the true neighbor, turned to match" {
+  // The dog starts on the lowest face, and runs off its left edge onto the left arm, from below.
+  var sitting = Sitting { playing: Game.new(5), session: ui.Session.new((80, 24)) }
+  expect sitting.dog_square() == Square { column: 8, row: 16 }
+  sitting.press("aa")
+  expect sitting.dog_square() == Square { column: 2, row: 11 }
+  expect sitting.screen().contains("@^")
+}
