@@ -1,5 +1,7 @@
 import random
 import ./pose { upright }
+import ./round
+import ./throw { Throw }
 
 // A flock whose first pips are at `cells`. The rest are on plum, which an upright die pins.
 fn flock_with(dog: Cell, cells: [Cell]) -> Flock {
@@ -91,6 +93,33 @@ test "the top is level until the die leans, and then it spills over the leading 
   cells = [spot(:snow, 0, 0), spot(:snow, 2, 1)]
   expect after_sliding(none, cells) == cells
   expect after_sliding(:east, cells) == [spot(:snow, 1, 0), spot(:rose, 1, 2)]
+}
+
+test "a line slides over the leading edge together" {
+  line = [spot(:snow, 1, 0), spot(:snow, 2, 0), spot(:rose, 0, 2), spot(:rose, 0, 1)]
+  expect after_sliding(:east, line)
+    == [spot(:snow, 2, 0), spot(:rose, 0, 2), spot(:rose, 0, 1), spot(:rose, 0, 0)]
+}
+
+test "a pip at the leading edge is held up only by a stack that fills the side" {
+  stack = List.filled_by(5, at => spot(:rose, 0, at - 2))
+  full = stack + [spot(:snow, 2, 0)]
+  expect after_sliding(:east, full) == full
+  expect after_sliding(:east, stack[..4] + [spot(:snow, 2, 0)]) == stack
+}
+
+test "a pip on a level top doesn't follow one that's over the edge" {
+  expect after_sliding(none, [spot(:snow, 2, 0), spot(:rose, 0, 2)])
+    == [spot(:snow, 2, 0), spot(:rose, 0, 1)]
+}
+
+test "a pair that spills before the first of three rolls lands on top" {
+  var flock = flock_with(spot(:sky, 0, 0), [spot(:snow, 2, 0), spot(:snow, 1, 0)])
+  var throw = Throw.new(upright, [:east, :east, :east], 20)
+  while throw.rolls_done == 0 { round.beat(edit flock, edit throw) }
+  expect flock.pips[..2] == [spot(:rose, 0, 1), spot(:rose, 0, 2)]
+  while not throw.has_landed() { round.beat(edit flock, edit throw) }
+  expect flock.count_on(throw.pose.top) == 2
 }
 
 // All of the pips and the dog, crowded around one corner of the die.

@@ -1,11 +1,12 @@
+import ./cube { Face }
 import ./sheepdog
 import ./unfolding { Square, square }
 
 // A game on a screen with no terminal.
 type Sitting { playing: Game, session: ui.Session }
 
-fn Sitting.new() -> Sitting {
-  var sitting = Sitting { playing: Game.new(1), session: ui.Session.new((80, 24)) }
+fn Sitting.new(seed: u64 = 1) -> Sitting {
+  var sitting = Sitting { playing: Game.new(seed), session: ui.Session.new((80, 24)) }
   _ = sitting.screen()
   sitting
 }
@@ -107,4 +108,43 @@ test "over an edge that was cut, the dog comes out on the true neighbor, turned 
   sitting.press("aa")
   expect sitting.dog_square() == Square { column: 2, row: 11 }
   expect sitting.screen().contains("@^")
+}
+
+// The row and column of each pip that the screen shows on a face, from 1 at its top left.
+fn Sitting.pips_shown(edit self, face: Face) -> List<(Int, Int)> {
+  board_lines = @screen().lines()[1..].map(line => line.char_list())
+  middle = panel(@playing.round.throw.landing(), face).middle
+  var shown = List<(Int, Int)>()
+  for row in 1..=5 {
+    for column in 1..=5 {
+      at = middle.moved(:down, row - 3).moved(:right, column - 3)
+      if board_lines[at.row][2 * at.column] is '●' | '○' { shown.push((row, column)) }
+    }
+  }
+
+  shown
+}
+
+// Wins the first throw with these keys, and keeps still until the second has rolled once.
+fn Sitting.win_and_watch_a_roll(edit self, keys: Str) {
+  @press(keys)
+  @press("\r".repeat(24))
+  expect @screen().contains("Good dog!")
+  @press("  ")
+  @wait(32)
+  expect @playing.round.throw.rolls_done == 1 and @playing.round.throw.beats_rested == 0
+}
+
+test "both of a pair spill from sand onto mint" {
+  var sitting = Sitting.new(8)
+  sitting.win_and_watch_a_roll("waas")
+  expect sitting.pips_shown(:sand) == [(4, 2), (5, 2)]
+  expect sitting.pips_shown(:mint) == [(4, 5), (5, 1), (5, 2), (5, 3), (5, 4), (5, 5)]
+}
+
+test "the last of a line spills from rose onto sand" {
+  var sitting = Sitting.new(1)
+  sitting.win_and_watch_a_roll("sswd")
+  expect sitting.pips_shown(:rose) == [(5, 2)]
+  expect sitting.pips_shown(:sand) == [(1, 1), (2, 1), (4, 1), (5, 1)]
 }
