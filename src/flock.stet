@@ -100,9 +100,29 @@ pub fn Flock.flee(edit self, pose: Pose) {
   }
 }
 
-// Each pip that's on a slope slips one cell down it.
+// The next cell down the slope, if there's a slope here.
+spec fn cell_below(cell: Cell, pose: Pose, lean: Compass?) -> Cell? {
+  Course { cell, toward: try pose.downhill(cell.face, lean) }.next().cell
+}
+
+// The cell is against the felt, or has the dog, or has a pip that stays put.
+spec fn holds_up(before: Flock, after: Flock, cell: Cell, felt: Face) -> Bool {
+  cell.face == felt
+    or cell == before.dog.cell
+    or any pip in 0..pip_count { before.pips[pip] == cell and after.pips[pip] == cell }
+}
+
+// The pip has gone exactly one cell downhill if it could, and otherwise hasn't moved.
+spec fn obeys_gravity(before: Flock, after: Flock, pip: Pip, pose: Pose, lean: Compass?) -> Bool {
+  from = before.pips[pip]
+  to = cell_below(from, pose, lean) else return after.pips[pip] == from
+  after.pips[pip] == if holds_up(before, after, to, pose.bottom()) { from } else { to }
+}
+
+// Each pip that's on a slope slips one cell down it, unless it's held up.
 pub fn Flock.slide(edit self, pose: Pose, lean: Compass?) {
   claim felt_holds(old self, self, pose.bottom()) and @dog == old @dog
+  claim every pip in 0..pip_count { obeys_gravity(old self, self, pip, pose, lean) }
 
   // The lowest go first, so that a stack comes down together.
   start = @pips

@@ -151,20 +151,27 @@ test "in a crowd, only scared pips move, by one step that isn't toward the dog" 
   }
 }
 
-test "in a crowd, a pip on a side drops one cell unless something holds it up" (
+test "in a crowd, a pip on a slope drops one cell unless something holds it up" (
   seed: u32,
   pose: Pose,
+  lean: Compass?,
 ) {
   before = crowd(seed)
   var after = copy before
-  after.slide(pose, none)
+  after.slide(pose, lean)
   for pip, cell in before.pips {
-    if not cell.face.borders(pose.top) {
+    if cell.face == pose.bottom() or (cell.face == pose.top and lean is none) {
       expect after.pips[pip] == cell
       continue
     }
 
-    below = Course { cell, toward: pose.bottom() }.next().cell
+    toward = if cell.face == pose.top and lean is some(way) {
+      pose.side(way)
+    } else {
+      pose.bottom()
+    }
+
+    below = Course { cell, toward }.next().cell
     is_held = below.face == pose.bottom()
       or below == before.dog.cell
       or (before.pips.find(below) is some(under) and after.pips[under] == below)

@@ -39,6 +39,12 @@ pub fn Pose.rolled(self, way: Compass) -> Pose {
 // Which way things slide on that face. The sides slope to the felt, and the top is level unless the
 // die is leaning.
 pub fn Pose.downhill(self, face: Face, lean: Compass?) -> Face? {
+  claim (result is none) == (face == @bottom() or (face == @top and lean is none))
+  claim if face.borders(@top) { result == @bottom() }
+
+  // A leaning top slopes toward the face that's about to meet the felt.
+  claim if face == @top and lean is some(way) { result == @rolled(way).bottom() }
+
   if face == @bottom() { return none }
   if face == @top { @side(try lean) } else { @bottom() }
 }
