@@ -12,6 +12,8 @@
 5. The die rolls just as the preview showed.
 6. Pips run away from the dog and slide downhill, and otherwise keep still.
 7. The screen shows every pip where it really is, and the dog goes the way that I press.
+8. When pips slide, each one on a slope goes one cell downhill unless the felt, the dog or a pip that stays put holds it up, on a face or over an edge alike.
+9. No pip slides more than one cell at a time, and none slides on a level top or against the felt.
 
 ## Other rules
 - A face is 5 by 5 cells. Each streak starts from an ordinary die, and after that the pips and the dog stay where they landed.

@@ -27,11 +27,13 @@ The die is unfolded into a cross. The face in the gold frame is the one that wil
 - There are always twenty-one pips (their type fixes that), each on a cell of its own and never on the dog's.
 - A step, whether a pip's or the dog's, leads to the cell that really adjoins it on a solid cube, with the direction turned correctly.
 - No pip moves on, onto or off the face that's against the felt.
+- In a slide, each pip on a slope goes exactly one cell downhill, on a face or over an edge, unless the felt, the dog or a pip that stays put holds it up. No other pip moves, so none slides on a level top.
 - A landing is right exactly when the pips then on top number what was promised. The streak grows by one for each, and for nothing else. Only a wrong landing ends it, and it can't go on after one.
 - The die follows the rolls that were dealt and lands after the set number of beats. Neither the rolls nor the promise change during a round.
 - The unfolding gives each cell its own square and mirrors no face, and cells that it puts side by side really adjoin.
 
 ## What's only tested
-- Which pips flee or slide, when, and which way.
+- When the slides come, and when the die leans.
+- Which pips flee, when, and which way.
 - The keys, the clock, and the drawing of the board and the preview.
 - That a dog who keeps still loses, and that a searching player can keep a streak of eighteen on three seeds. Nothing shows that every round can be won.

@@ -7,6 +7,8 @@ part solid
 // How many steps it is from the middle of a face to its rim.
 pub const radius = 2
 
+pub const face_width = 2 * radius + 1
+
 // Each face is named for its tint.
 pub type Face = snow | plum | rose | mint | sky | sand
 

@@ -1,5 +1,6 @@
 // The twenty-one pips and their dog, and how each of them moves.
-import ./cube { Cell, Course, Face, Offset, neighbors, radius }
+import arrays
+import ./cube { Cell, Course, Face, Offset, face_width, neighbors, radius }
 import ./pose { Compass, Pose }
 
 pub const pip_count = 21
@@ -125,14 +126,51 @@ pub fn Flock.slide(edit self, pose: Pose, lean: Compass?) {
   claim every pip in 0..pip_count { obeys_gravity(old self, self, pip, pose, lean) }
 
   // The lowest go first, so that a stack comes down together.
-  start = @pips
-  for height in 0..=2 * radius {
+  heights = arrays.map(@pips, cell => height_on_slope(cell, pose, lean))
+  for height in 0..2 * face_width {
+    invariant every other in 0..pip_count {
+      if heights[other] is some(its) and its < height {
+        obeys_gravity(old self, self, other, pose, lean)
+      } else {
+        @pips[other] == (old @pips)[other]
+      }
+    }
+
     for pip in 0..pip_count {
-      downhill = pose.downhill(start[pip].face, lean) else continue
-      if start[pip].offset(downhill) == radius - height {
+      invariant every other in 0..pip_count {
+        if heights[other] is some(its) and (its < height or (its == height and other < pip)) {
+          obeys_gravity(old self, self, other, pose, lean)
+        } else {
+          @pips[other] == (old @pips)[other]
+        }
+      }
+
+      if heights[pip] == height and pose.downhill(@pips[pip].face, lean) is some(downhill) {
+        proof downhill_is_lower(@pips[pip], pose, lean)
+        proof slopes_never_merge(@pips[pip], pose, lean)
         _ = @step_pip(pip, downhill, pose.bottom())
       }
     }
+  }
+}
+
+// How many cells a pip could slide from here before the felt stopped it, if there's a slope here.
+// A leaning top and the side that it spills onto make one slope.
+fn height_on_slope(cell: Cell, pose: Pose, lean: Compass?) -> Int? {
+  to_edge = radius - cell.offset(try pose.downhill(cell.face, lean))
+  if cell.face == pose.top { to_edge + face_width } else { to_edge }
+}
+
+proof fn downhill_is_lower(cell: Cell, pose: Pose, lean: Compass?) {
+  claim if cell_below(cell, pose, lean) is some(below) and below.face != pose.bottom() {
+    height_on_slope(cell, pose, lean) is some(height)
+      and height_on_slope(below, pose, lean) == height - 1
+  }
+}
+
+proof fn slopes_never_merge(cell: Cell, pose: Pose, lean: Compass?) {
+  claim if cell_below(cell, pose, lean) is some(below) and below.face != pose.bottom() {
+    every other: Cell { other == cell or cell_below(other, pose, lean) != below }
   }
 }
 
