@@ -1,8 +1,7 @@
 # Notes
 
 ## Open questions
-- May a pip walk onto the face that's against the felt? The spec only says that those on it can't move. Here it may not, so sliding pips gather along the bottom rim.
-- Does the felt stop the dog? Here it doesn't, or a roll could take the player out of the game.
+None.
 
 ## Rules that must always hold
 1. There are always exactly twenty-one pips, each on a cell of its own.
@@ -18,6 +17,7 @@
 ## Other rules
 - A face is 5 by 5 cells. Each streak starts from an ordinary die, and after that the pips and the dog stay where they landed.
 - Time runs at four beats a second. The dog takes one step for each key, at once, and a pip blocks it.
+- A pip may not walk onto the face that's against the felt, so sliding pips gather along the bottom rim. The felt doesn't stop the dog.
 - The glare reaches two cells in each of four straight lines, over edges too. At each beat a pip in it steps straight away, or if that's blocked to its left, or else to its right.
 - Pips slide one cell a second. The die leans for the two seconds before each roll, and only then does the top slope.
 - After its last roll the die settles for as long as it rested between rolls, and is then judged.
