@@ -1,5 +1,4 @@
 // The twenty-one pips and their dog, and how each of them moves.
-import arrays
 import ./cube { Cell, Course, Face, Offset, face_width, neighbors, radius }
 import ./pose { Compass, Pose }
 
@@ -126,7 +125,7 @@ pub fn Flock.slide(edit self, pose: Pose, lean: Compass?) {
   claim every pip in 0..pip_count { obeys_gravity(old self, self, pip, pose, lean) }
 
   // The lowest go first, so that a stack comes down together.
-  heights = arrays.map(@pips, cell => height_on_slope(cell, pose, lean))
+  heights = @pips.map(cell => height_on_slope(cell, pose, lean))
   for height in 0..2 * face_width {
     invariant every other in 0..pip_count {
       if heights[other] is some(its) and its < height {
@@ -161,6 +160,7 @@ fn height_on_slope(cell: Cell, pose: Pose, lean: Compass?) -> Int? {
   if cell.face == pose.top { to_edge + face_width } else { to_edge }
 }
 
+// This is why any pip in the way has already had its turn.
 proof fn downhill_is_lower(cell: Cell, pose: Pose, lean: Compass?) {
   claim if cell_below(cell, pose, lean) is some(below) and below.face != pose.bottom() {
     height_on_slope(cell, pose, lean) is some(height)
@@ -168,6 +168,7 @@ proof fn downhill_is_lower(cell: Cell, pose: Pose, lean: Compass?) {
   }
 }
 
+// This is why two pips never compete for a cell.
 proof fn slopes_never_merge(cell: Cell, pose: Pose, lean: Compass?) {
   claim if cell_below(cell, pose, lean) is some(below) and below.face != pose.bottom() {
     every other: Cell { other == cell or cell_below(other, pose, lean) != below }
