@@ -10,6 +10,7 @@ fn flock_with(dog: Cell, cells: [Cell]) -> Flock {
     pips[pip] = cells.get(pip) else spot(:plum, pip % 5 - 2, pip / 5 - 2)
   }
 
+  if pips.has(dog) or Set.of(pips).size < pip_count { panic("two of this flock share a cell") }
   Flock { pips, dog: Course { cell: dog, toward: neighbors(dog.face)[0] } }
 }
 
