@@ -19,6 +19,7 @@ None.
 - Time runs at four beats a second. The dog takes one step for each key, at once, and a pip blocks it.
 - A pip may not walk onto the face that's against the felt, so sliding pips gather along the bottom rim. The felt doesn't stop the dog.
 - The glare reaches two cells in each of four straight lines, over edges too. At each beat a pip in it steps straight away, or if that's blocked to its left, or else to its right.
+- Scared pips run one at a time, so one can take or free a cell that another wants. In each line the farther pip goes first. The lines go clockwise, from the one toward sand if the dog is on snow or mint, toward mint if it's on plum or sky, and toward plum if it's on rose or sand.
 - Pips slide one cell a second. The die leans for the two seconds before each roll, and only then does the top slope.
 - After its last roll the die settles for as long as it rested between rolls, and is then judged.
 - A throw never doubles back. It has one roll and lasts 24 seconds at first, and by a streak of 15 has four rolls and lasts 15 seconds.

@@ -3,11 +3,11 @@ import ./pose { upright }
 import ./round
 import ./throw { Throw }
 
-// A flock whose first pips are at `cells`. The rest are on plum, which an upright die pins.
-fn flock_with(dog: Cell, cells: [Cell]) -> Flock {
+// A flock whose first pips are at `cells`. The rest are out of the way, against the felt.
+fn flock_with(dog: Cell, cells: [Cell], felt: Face = :plum) -> Flock {
   var pips = [dog; pip_count]
   for pip in 0..pip_count {
-    pips[pip] = cells.get(pip) else spot(:plum, pip % 5 - 2, pip / 5 - 2)
+    pips[pip] = cells.get(pip) else spot(felt, pip % 5 - 2, pip / 5 - 2)
   }
 
   if pips.has(dog) or Set.of(pips).size < pip_count { panic("two of this flock share a cell") }
@@ -59,6 +59,42 @@ test "a blocked pip dodges left, or else right, or else stays" {
   expect after_fleeing(dog, crowd[..2])[0] == spot(:snow, 0, 1)
   expect after_fleeing(dog, crowd[..3])[0] == spot(:snow, 0, -1)
   expect after_fleeing(dog, crowd) == crowd
+}
+
+// A pip that's two cells from the dog, and three more that leave it nowhere to run.
+fn dead_end(near: Course) -> List<Cell> {
+  far = near.next()
+  [far, far.next(), far.turned_left().next(), far.turned_right().next()].map(way => way.cell)
+}
+
+test "if pips in two lines would dodge into one cell, the earlier line gets it" {
+  (face, order) = each(
+    (Face.snow, [Face.sand, :mint, :sky, :rose]),
+    (Face.plum, [Face.mint, :sand, :rose, :sky]),
+    (Face.rose, [Face.plum, :sand, :snow, :sky]),
+    (Face.mint, [Face.sand, :plum, :sky, :snow]),
+    (Face.sky, [Face.mint, :plum, :rose, :snow]),
+    (Face.sand, [Face.plum, :mint, :snow, :rose]),
+  )
+  (left_line, right_line) = each((0, 1), (1, 2), (2, 3), (3, 0))
+  dog = spot(face, 0, 0)
+  left = Course { cell: dog, toward: order[left_line] }.next()
+  right = Course { cell: dog, toward: order[right_line] }.next()
+  between = left.turned_right().next().cell
+  outer_sides = [left.turned_left(), right.turned_right()].map(way => way.next().cell)
+  blockers = dead_end(left) + dead_end(right) + outer_sides
+
+  var flock = flock_with(dog, [left.cell, right.cell] + blockers, felt: face.opposite())
+  flock.flee(Pose { top: face, east: order[0] })
+  expect flock.pips[..2]
+    == if left_line < right_line { [between, right.cell] } else { [left.cell, between] }
+}
+
+test "a pip that dodges around a corner into the glare doesn't run again" {
+  near = Course { cell: spot(:sky, 2, 2), toward: :plum }
+  blockers = dead_end(near) + [near.turned_left().next().cell]
+  after = after_fleeing(spot(:snow, 2, 2), [near.cell] + blockers)
+  expect after[0] == spot(:rose, 2, 2) and not after.has(spot(:rose, 2, 1))
 }
 
 test "a pip that's driven at the felt runs along the rim" {
