@@ -1,4 +1,6 @@
 // The twenty-one pips and their dog, and how each of them moves.
+part fleeing
+
 import ./cube { Cell, Course, Face, Offset, face_width, neighbors, radius }
 import ./pose { Compass, Pose }
 
@@ -75,10 +77,20 @@ pub fn Flock.walk_dog(edit self, toward: Face) {
 // The cells where a pip is scared, each with the direction that leads away from the dog. The
 // farthest come first, so that a pip which is there makes room for the one behind it.
 pub fn Flock.glare(self) -> List<Course> {
+  claim result.size == 8 and every turn in 0..8 { result[turn] == glare_at(@dog.cell, turn) }
+
   var glare = List<Course>()
-  for toward in neighbors(@dog.cell.face) {
+  for line, toward in neighbors(@dog.cell.face) {
+    invariant glare.size == 2 * line
+    invariant every at, away in glare { away == glare_at(@dog.cell, 7 - at) }
+
+    proof line_has_two_turns(@dog.cell, line)
     var course = Course { cell: @dog.cell, toward }
-    for _ in 0..glare_range {
+    for steps in 0..glare_range {
+      invariant glare.size == 2 * line + steps
+      invariant every at, away in glare { away == glare_at(@dog.cell, 7 - at) }
+      invariant steps == 2 or course.next() == glare_at(@dog.cell, 7 - glare.size)
+
       course = course.next()
       glare.push(course)
     }
@@ -90,13 +102,35 @@ pub fn Flock.glare(self) -> List<Course> {
 // Each pip in the dog's glare takes a step straight away from it, or else dodges to one side.
 pub fn Flock.flee(edit self, pose: Pose) {
   claim felt_holds(old self, self, pose.bottom()) and @dog == old @dog
+  claim every pip in 0..pip_count { obeys_glare(old self, self, pip, pose.bottom()) }
 
-  // They're all found before any moves, since one can dodge around a corner into the glare again.
-  scared = @glare().filter_map(away => (Pip(try @pips.find(away.cell)), away))
-  for (pip, away) in scared {
-    for way in [away, away.turned_left(), away.turned_right()] {
-      if @step_pip(pip, way.toward, pose.bottom()) { break }
+  // They're found by where they began, since one can dodge around a corner into the glare again.
+  starts = @pips
+  for turn, away in @glare() {
+    invariant felt_holds(old self, self, pose.bottom()) and @dog == old @dog
+    invariant every pip in 0..pip_count {
+      if turn_of(@dog.cell, starts[pip]) is some(its) and its < turn {
+        obeys_glare(old self, self, pip, pose.bottom())
+      } else {
+        @pips[pip] == starts[pip]
+      }
     }
+
+    proof lines_never_cross(@dog.cell, turn)
+    prove every pip in 0..pip_count { place_at(old self, self, pip, turn) == @pips[pip] }
+    if starts.find(away.cell) is some(pip) { @scare_pip(pip, away, pose.bottom()) }
+  }
+}
+
+fn Flock.scare_pip(edit self, pip: Pip, away: Course, felt: Face) {
+  require @pips[pip] == away.cell
+
+  claim felt_holds(old self, self, felt) and @dog == old @dog
+  claim every other in 0..pip_count { other == pip or @pips[other] == (old @pips)[other] }
+  claim @pips[pip] == refuge(old self, away, felt)
+
+  for way in [away, away.turned_left(), away.turned_right()] {
+    if @step_pip(pip, way.toward, felt) { break }
   }
 }
 
