@@ -13,15 +13,19 @@ spec fn first_line(face: Face) -> Face {
   }
 }
 
-// The cell that has this turn, and the way from there that leads away from the dog. The lines go
-// clockwise, and in each the farther cell comes first.
+// The lines go clockwise.
+spec fn line_at(dog: Cell, turn: Turn) -> Course {
+  first = first_line(dog.face)
+  last = dog.face.left_of(first)
+  Course { cell: dog, toward: [first, last.opposite(), first.opposite(), last][turn / 2] }
+}
+
+// The cell that has this turn, and the way from there that leads away from the dog. In each line,
+// the farther cell comes first.
 spec fn glare_at(dog: Cell, turn: Turn) -> Course {
   opaque
 
-  first = first_line(dog.face)
-  last = dog.face.left_of(first)
-  toward = [first, last.opposite(), first.opposite(), last][turn / 2]
-  near = Course { cell: dog, toward }.next()
+  near = line_at(dog, turn).next()
   if turn % 2 == 0 { near.next() } else { near }
 }
 
@@ -71,6 +75,33 @@ spec fn exits(away: Course) -> (Cell, Cell, Cell) {
     Course { ..away, toward: left }.next().cell,
     Course { ..away, toward: left.opposite() }.next().cell,
   )
+}
+
+// Even around a corner of the die, fleeing never brings a pip nearer to the dog.
+pub proof fn no_pip_runs_at_the_dog(before: Flock, after: Flock, pip: Pip, felt: Face) {
+  require obeys_glare(before, after, pip, felt)
+
+  claim distance(after.pips[pip], before.dog.cell) >= distance(before.pips[pip], before.dog.cell)
+
+  if turn_of(before.dog.cell, before.pips[pip]) is some(turn) {
+    lines_never_cross(before.dog.cell, turn)
+    exits_lead_away(before.dog.cell, turn)
+  }
+}
+
+proof fn exits_lead_away(dog: Cell, turn: Turn) {
+  claim {
+    away = glare_at(dog, turn)
+    (ahead, left, right) = exits(away)
+    every exit in [ahead, left, right] { distance(exit, dog) >= distance(away.cell, dog) }
+  }
+
+  away = glare_at(dog, turn)
+  left = away.cell.face.left_of(away.toward)
+  cube.a_short_walk_leaves_its_start_behind(line_at(dog, turn), away)
+  cube.a_step_away_comes_no_nearer(away, dog)
+  cube.a_step_away_comes_no_nearer(Course { ..away, toward: left }, dog)
+  cube.a_step_away_comes_no_nearer(Course { ..away, toward: left.opposite() }, dog)
 }
 
 // The same choice for one pip, in the flock as it stands when its turn comes.

@@ -1,7 +1,7 @@
 // The twenty-one pips and their dog, and how each of them moves.
 part fleeing
 
-import ./cube { Cell, Course, Face, Offset, face_width, neighbors, radius }
+import ./cube { Cell, Course, Face, Offset, distance, face_width, neighbors, radius }
 import ./pose { Compass, Pose }
 
 pub const pip_count = 21

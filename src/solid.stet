@@ -31,6 +31,12 @@ spec fn center(cell: Cell) -> Point {
   moved(moved(middle, neighbors(cell.face)[0], 2 * cell.x), neighbors(cell.face)[1], 2 * cell.y)
 }
 
+// How far apart two cells are, added up over the three axes. For cells that adjoin, it's 2.
+pub spec fn distance(a: Cell, b: Cell) -> Int {
+  (from, to) = (center(a), center(b))
+  (from.x - to.x).abs() + (from.y - to.y).abs() + (from.z - to.z).abs()
+}
+
 pub proof fn cells_are_in_different_places(a: Cell, b: Cell) {
   claim if center(a) == center(b) { a == b }
 }
@@ -51,4 +57,39 @@ pub proof fn no_face_is_mirrored(face: Face, ahead: Face) {
   require face.borders(ahead)
 
   claim outward(face.left_of(ahead)) == cross(outward(face), outward(ahead))
+}
+
+// How far the cell is from the middle of the cube in that direction.
+spec fn extent(cell: Cell, toward: Face) -> Int {
+  at = center(cell)
+  match toward {
+    :rose => at.x
+    :mint => -at.x
+    :sky => at.y
+    :sand => -at.y
+    :snow => at.z
+    :plum => -at.z
+  }
+}
+
+pub proof fn a_short_walk_leaves_its_start_behind(start: Course, end: Course) {
+  require end == start.next() or end == start.next().next()
+
+  claim extent(end.cell, end.toward) >= extent(start.cell, end.toward)
+  claim {
+    left = end.cell.face.left_of(end.toward)
+    extent(end.cell, left) == extent(start.cell, left)
+      and extent(end.cell, left.opposite()) == extent(start.cell, left.opposite())
+  }
+
+  a_step_crosses_one_border(start)
+  a_step_crosses_one_border(start.next())
+}
+
+pub proof fn a_step_away_comes_no_nearer(from: Course, other: Cell) {
+  require extent(from.cell, from.toward) >= extent(other, from.toward)
+
+  claim distance(from.next().cell, other) >= distance(from.cell, other)
+
+  a_step_crosses_one_border(from)
 }
