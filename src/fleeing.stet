@@ -65,6 +65,10 @@ spec fn obeys_glare(before: Flock, after: Flock, pip: Pip, felt: Face) -> Bool {
   if is_open_at(before, after, right, turn, felt) { to == right } else { to == from }
 }
 
+pub spec fn has_fled(before: Flock, after: Flock, felt: Face) -> Bool {
+  every pip in 0..pip_count { obeys_glare(before, after, pip, felt) }
+}
+
 // The cells ahead, to the left and to the right.
 spec fn exits(away: Course) -> (Cell, Cell, Cell) {
   opaque

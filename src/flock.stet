@@ -102,7 +102,7 @@ pub fn Flock.glare(self) -> List<Course> {
 // Each pip in the dog's glare takes a step straight away from it, or else dodges to one side.
 pub fn Flock.flee(edit self, pose: Pose) {
   claim felt_holds(old self, self, pose.bottom()) and @dog == old @dog
-  claim every pip in 0..pip_count { obeys_glare(old self, self, pip, pose.bottom()) }
+  claim has_fled(old self, self, pose.bottom())
 
   // They're found by where they began, since one can dodge around a corner into the glare again.
   starts = @pips
@@ -153,10 +153,14 @@ spec fn obeys_gravity(before: Flock, after: Flock, pip: Pip, pose: Pose, lean: C
   after.pips[pip] == if holds_up(before, after, to, pose.bottom()) { from } else { to }
 }
 
+pub spec fn has_slid(before: Flock, after: Flock, pose: Pose, lean: Compass?) -> Bool {
+  every pip in 0..pip_count { obeys_gravity(before, after, pip, pose, lean) }
+}
+
 // Each pip that's on a slope slips one cell down it, unless it's held up.
 pub fn Flock.slide(edit self, pose: Pose, lean: Compass?) {
   claim felt_holds(old self, self, pose.bottom()) and @dog == old @dog
-  claim every pip in 0..pip_count { obeys_gravity(old self, self, pip, pose, lean) }
+  claim has_slid(old self, self, pose, lean)
 
   // The lowest go first, so that a stack comes down together.
   heights = @pips.map(cell => height_on_slope(cell, pose, lean))

@@ -1,8 +1,8 @@
 // A throw, the flock that rides it and the number that's promised for its landing.
 import random { Rng }
-import ./flock { Flock, felt_holds }
+import ./flock { Flock, felt_holds, has_fled, has_slid }
 import ./pose { Compass, Pose }
-import ./throw { Throw }
+import ./throw { Throw, is_fresh, is_one_beat_on }
 
 // Pips flee at every beat, but slide more slowly, so the dog can drive them uphill.
 const beats_per_slide = 4
@@ -28,6 +28,7 @@ table difficulty(streak: Size) -> Difficulty {
 // Makes up the round that follows a streak of this length.
 pub fn deal(edit rng: Rng, flock: Flock, pose: Pose, streak: Size) -> Round {
   claim result.flock == flock and result.throw.pose == pose and not result.throw.has_landed()
+  claim is_fresh(result.throw, pose)
 
   level = difficulty(streak)
   var throw = choose_throw(edit rng, pose, level)
@@ -66,11 +67,27 @@ fn idle_count(start: Flock, take throw: Throw) -> Size {
   flock.count_on(throw.pose.top)
 }
 
+// All that happens to the flock in this throw's next beat. The pips slide once if it's the fourth
+// of a second, and then flee once. The dog stays where it is.
+pub spec fn has_had_a_beat(before: Flock, after: Flock, throw: Throw) -> Bool {
+  after.dog == before.dog
+    and if throw.beats_rested % 4 == 3 {
+      any slid: Flock {
+        slid.dog == before.dog
+          and has_slid(before, slid, throw.pose, throw.lean())
+          and has_fled(slid, after, throw.pose.bottom())
+      }
+    } else {
+      has_fled(before, after, throw.pose.bottom())
+    }
+}
+
 // Moves the pips and then the die on by one beat.
 pub fn beat(edit flock: Flock, edit throw: Throw) {
   require not throw.has_landed()
 
   claim felt_holds(old flock, flock, (old throw).pose.bottom())
+  claim has_had_a_beat(old flock, flock, old throw) and is_one_beat_on(old throw, throw)
 
   if (throw.beats_rested + 1) % beats_per_slide == 0 { flock.slide(throw.pose, throw.lean()) }
   flock.flee(throw.pose)

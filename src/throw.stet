@@ -25,8 +25,26 @@ spec fn after_rolls(start: Pose, rolls: [Compass]) -> Pose {
   after_rolls(start, rolls[..rolls.size - 1]).rolled(last)
 }
 
+// The die lies like this, and none of its time has passed.
+pub spec fn is_fresh(throw: Throw, pose: Pose) -> Bool {
+  throw.pose == pose and throw.rolls_done == 0 and throw.beats_rested == 0 and throw.rest_beats > 0
+}
+
+// It's the same throw, exactly one beat later.
+pub spec fn is_one_beat_on(before: Throw, after: Throw) -> Bool {
+  after.start == before.start
+    and after.rolls == before.rolls
+    and after.rest_beats == before.rest_beats
+    and age(after) == age(before) + 1
+}
+
+spec fn age(throw: Throw) -> Int { throw.rolls_done * throw.rest_beats + throw.beats_rested }
+
 pub fn Throw.new(start: Pose, take rolls: List<Compass>, rest_beats: Size) -> Throw {
   require rest_beats > 0
+
+  claim result.start == start and result.rolls == rolls and result.rest_beats == rest_beats
+  claim is_fresh(result, start)
 
   Throw { start, rolls, rest_beats, pose: start, rolls_done: 0, beats_rested: 0 }
 }
@@ -61,6 +79,16 @@ pub fn Throw.beats_done(self) -> Int { @rolls_done * @rest_beats + @beats_rested
 
 // The way that the die is leaning, if it's about to roll.
 pub fn Throw.lean(self) -> Compass? {
+  // It leans only toward its next roll, and for just the eight beats before that.
+  claim {
+    beats_to_roll = (@rolls_done + 1) * @rest_beats - age(self)
+    if @rolls_done < @rolls.size and beats_to_roll <= 8 {
+      result == @rolls[@rolls_done]
+    } else {
+      result is none
+    }
+  }
+
   if @rest_beats - @beats_rested <= lean_beats { @rolls.get(@rolls_done) } else { none }
 }
 
@@ -70,6 +98,7 @@ pub fn Throw.beat(edit self) {
   claim @start == old @start and @rolls == old @rolls
   claim @beats_done() == (old self).beats_done() + 1 and @total_beats() == (old self).total_beats()
   claim @has_landed() == (@beats_done() == @total_beats())
+  claim is_one_beat_on(old self, self)
 
   if @beats_rested + 1 == @rest_beats and @rolls_done < @rolls.size {
     @pose = @pose.rolled(@rolls[@rolls_done])
