@@ -59,15 +59,16 @@ pub fn Flock.new() -> Flock {
 
 pub fn Flock.count_on(self, face: Face) -> Size { @pips.count(cell => cell.face == face) }
 
+pub spec fn dog_after_step(flock: Flock, turned: Course) -> Course {
+  if flock.pips.has(turned.next().cell) { turned } else { turned.next() }
+}
+
 // Turns the dog that way, and takes a step unless a pip is in the way.
 pub fn Flock.walk_dog(edit self, toward: Face) {
   require @dog.cell.face.borders(toward)
 
   claim @pips == old @pips
-  claim {
-    turned = Course { cell: old @dog.cell, toward }
-    @dog == if @pips.has(turned.next().cell) { turned } else { turned.next() }
-  }
+  claim @dog == dog_after_step(old self, Course { cell: old @dog.cell, toward })
 
   turned = Course { cell: @dog.cell, toward }
   ahead = turned.next()

@@ -1,10 +1,11 @@
 // A sitting: rounds one after another, their verdicts and the streak. It knows nothing about the
 // screen or the clock.
 import random { Rng }
-import ./cube { Face }
-import ./flock { Flock, felt_holds }
-import ./pose { upright }
-import ./round { Round }
+import ./cube { Course, Face }
+import ./flock { Flock, dog_after_step, felt_holds }
+import ./pose { Pose, upright }
+import ./round { Round, has_had_a_beat }
+import ./throw { is_fresh, is_one_beat_on }
 
 // A round waits until the player is ready, and again while it's paused. When it lands, its promise
 // is either kept or broken.
@@ -37,12 +38,27 @@ pub type Game {
       and @round.throw.rolls == old @round.throw.rolls
       and (not (old @round.throw).has_landed() or @phase == old @phase)
   }
+  // Within a streak, only a beat moves the pips or the die, and only a step moves the dog.
+  claim every method except [beat, restart] { @round.flock.pips == old @round.flock.pips }
+  claim every method except [beat, next_round, restart] { @round.throw == old @round.throw }
+  claim every method except [walk_dog, restart] { @round.flock.dog == old @round.flock.dog }
+  claim every method { @best == max(old @best, @streak) }
 
 spec fn pips_on_top(current: Round) -> Int {
   current.flock.pips.count(cell => cell.face == current.throw.pose.top)
 }
 
+spec fn is_new_round(game: Game, flock: Flock, pose: Pose) -> Bool {
+  game.phase is :waiting and game.round.flock == flock and is_fresh(game.round.throw, pose)
+}
+
+spec fn is_new_streak(game: Game) -> Bool {
+  game.streak == 0 and is_new_round(game, Flock.new(), upright)
+}
+
 pub fn Game.new(seed: u64) -> Game {
+  claim is_new_streak(result) and result.best == 0
+
   var rng = random.new(seed)
   first = round.deal(edit rng, Flock.new(), upright, 0)
   Game { round: first, rng }
@@ -52,12 +68,22 @@ pub fn Game.new(seed: u64) -> Game {
 pub fn Game.walk_dog(edit self, toward: Face) {
   require @round.flock.dog.cell.face.borders(toward)
 
+  claim if old @phase is :waiting | :rolling {
+    turned = Course { cell: old @round.flock.dog.cell, toward }
+    @phase is :rolling and @round.flock.dog == dog_after_step(old @round.flock, turned)
+  } else {
+    @round == old @round
+  }
+
   if @round.throw.has_landed() { return }
   @phase = :rolling
   @round.flock.walk_dog(toward)
 }
 
 pub fn Game.toggle_pause(edit self) {
+  claim if old @phase is :waiting { @phase is :rolling }
+  claim if old @phase is :rolling { @phase is :waiting }
+
   match @phase {
     :waiting => @phase = :rolling
     :rolling => @phase = :waiting
@@ -67,6 +93,14 @@ pub fn Game.toggle_pause(edit self) {
 
 // Lets one beat of time pass, and judges the landing if it comes.
 pub fn Game.beat(edit self) {
+  claim if old @phase is :rolling {
+    has_had_a_beat(old @round.flock, @round.flock, old @round.throw)
+      and is_one_beat_on(old @round.throw, @round.throw)
+      and @phase is not :waiting
+  } else {
+    @round == old @round and @phase == old @phase
+  }
+
   if @phase is not :rolling { return }
   round.beat(edit @round.flock, edit @round.throw)
   if not @round.throw.has_landed() { return }
@@ -84,7 +118,7 @@ pub fn Game.beat(edit self) {
 pub fn Game.next_round(edit self) {
   proved require @phase is :kept
 
-  claim @round.flock == old @round.flock and @round.throw.pose == old @round.throw.pose
+  claim is_new_round(self, old @round.flock, old @round.throw.pose)
 
   @round = round.deal(edit @rng, @round.flock, @round.throw.pose, @streak)
   @phase = :waiting
@@ -94,7 +128,7 @@ pub fn Game.next_round(edit self) {
 pub fn Game.restart(edit self) {
   proved require @phase is :broken
 
-  claim @streak == 0 and @best == old @best
+  claim is_new_streak(self) and @best == old @best
 
   @round = round.deal(edit @rng, Flock.new(), upright, 0)
   @phase = :waiting
