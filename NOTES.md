@@ -22,8 +22,17 @@ None.
 - Scared pips run one at a time, so one can take or free a cell that another wants. In each line the farther pip goes first. The lines go clockwise, from the one toward sand if the dog is on snow or mint, toward mint if it's on plum or sky, and toward plum if it's on rose or sand.
 - Pips slide one cell a second. The die leans for the two seconds before each roll, and only then does the top slope.
 - After its last roll the die settles for as long as it rested between rolls, and is then judged.
-- A throw never doubles back. It has one roll and lasts 24 seconds at first, and by a streak of 15 has four rolls and lasts 15 seconds.
-- A promise is from 1 to 6, and is never what would land if the dog kept still. It's within 1 of that at first, 2 from a streak of 3, and 3 from a streak of 10. If every throw that's tried lands on a face too crowded for that, it's 6.
+- A throw never doubles back. Its rolls and its length depend on the streak, as in the table below.
+- A promise is from 1 to 6, and is never what would land if the dog kept still. It's within the table's reach of that. If every throw that's tried lands on a face too crowded for that, it's 6.
 - The die is unfolded afresh for each round, around the face that will land on top.
 - The game stands still while the terminal is too small.
 - The best streak lasts until the program ends. Nothing is saved.
+
+| Streak | Rolls | Seconds | Reach |
+|-|-|-|-|
+| 0 | 1 | 24 | 1 |
+| 1 to 2 | 2 | 24 | 1 |
+| 3 to 5 | 2 | 21 | 2 |
+| 6 to 9 | 3 | 20 | 2 |
+| 10 to 14 | 4 | 20 | 3 |
+| 15 or more | 4 | 15 | 3 |

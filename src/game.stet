@@ -4,7 +4,7 @@ import random { Rng }
 import ./cube { Course, Face }
 import ./flock { Flock, dog_after_step, felt_holds }
 import ./pose { Pose, upright }
-import ./round { Round, has_had_a_beat }
+import ./round { Round, has_had_a_beat, is_fair }
 import ./throw { is_fresh, is_one_beat_on }
 
 // A round waits until the player is ready, and again while it's paused. When it lands, its promise
@@ -49,7 +49,10 @@ spec fn pips_on_top(current: Round) -> Int {
 }
 
 spec fn is_new_round(game: Game, flock: Flock, pose: Pose) -> Bool {
-  game.phase is :waiting and game.round.flock == flock and is_fresh(game.round.throw, pose)
+  game.phase is :waiting
+    and game.round.flock == flock
+    and is_fresh(game.round.throw, pose)
+    and is_fair(game.round, game.streak)
 }
 
 spec fn is_new_streak(game: Game) -> Bool {

@@ -1,4 +1,6 @@
 // A throw, the flock that rides it and the number that's promised for its landing.
+part fairness
+
 import random { Rng }
 import ./flock { Flock, felt_holds, has_fled, has_slid }
 import ./pose { Compass, Pose }
@@ -28,7 +30,7 @@ table difficulty(streak: Size) -> Difficulty {
 // Makes up the round that follows a streak of this length.
 pub fn deal(edit rng: Rng, flock: Flock, pose: Pose, streak: Size) -> Round {
   claim result.flock == flock and result.throw.pose == pose and not result.throw.has_landed()
-  claim is_fresh(result.throw, pose)
+  claim is_fresh(result.throw, pose) and is_fair(result, streak)
 
   level = difficulty(streak)
   var throw = choose_throw(edit rng, pose, level)
@@ -48,8 +50,18 @@ fn choose_throw(edit rng: Rng, pose: Pose, level: Difficulty) -> Throw {
 
 // A thrown die has momentum, so it may veer but never doubles back.
 fn choose_rolls(edit rng: Rng, count: Size) -> List<Compass> {
+  claim result.size == count and not doubles_back(result)
+
   bearing = rng.below(4)
-  List.filled_by(count, _ => Compass.all[(bearing + rng.below(2)) % 4])
+  ways = [Compass.all[bearing], Compass.all[(bearing + 1) % 4]]
+  var rolls = List<Compass>()
+  for _ in 0..count {
+    invariant every way in rolls { way == ways[0] or way == ways[1] }
+
+    rolls.push(ways[rng.below(2)])
+  }
+
+  rolls
 }
 
 fn choose_promise(edit rng: Rng, idle: Size, reach: Size) -> Promise {

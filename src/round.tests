@@ -41,3 +41,24 @@ test "promises stay in reach as the pips bunch up" {
     expect (flock.count_on(pose.top) - round.promise).abs() == 1
   }
 }
+
+test "each streak gets its rolls and its time, and promises at every distance up to its reach" {
+  (streaks, rolls, seconds, reach) = each(
+    ([0, 0], 1, 24, 1),
+    ([1, 2], 2, 24, 1),
+    ([3, 5], 2, 21, 2),
+    ([6, 9], 3, 20, 2),
+    ([10, 14], 4, 20, 3),
+    ([15, 1_000_000], 4, 15, 3),
+  )
+  streak = streaks[each(0..2)]
+  var rng = random.new(1), distances = Set<Int>()
+  for _ in 0..30 {
+    var round = deal(edit rng, Flock.new(), upright, streak)
+    for _ in 0..4 * seconds { beat(edit round.flock, edit round.throw) }
+    expect round.throw.has_landed() and round.throw.rolls_done == rolls
+    distances.add((round.flock.count_on(round.throw.pose.top) - round.promise).abs())
+  }
+
+  expect distances.keys().sorted() == [1, 2, 3][..reach]
+}
