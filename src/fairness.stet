@@ -22,4 +22,31 @@ spec fn is_fair_throw(throw: Throw, streak: Int) -> Bool {
     and not doubles_back(throw.rolls)
 }
 
-pub spec fn is_fair(round: Round, streak: Int) -> Bool { is_fair_throw(round.throw, streak) }
+// `idle` is what would land if the dog kept still.
+spec fn is_fair_promise(promise: Int, idle: Int, reach: Int) -> Bool {
+  if idle > 6 + reach { promise == 6 } else { 1 <= (promise - idle).abs() <= reach }
+}
+
+pub spec fn is_fair(round: Round, streak: Int) -> Bool {
+  is_fair_throw(round.throw, streak)
+    and left_alone(round.flock, round.throw) is some(idle)
+    and is_fair_promise(round.promise, idle, terms(streak).reach)
+}
+
+// How many pips will land on top if the game's own beats are all that happens from here on. It's
+// none only if one of those beats would panic.
+pub spec fn left_alone(flock: Flock, throw: Throw) -> Int? {
+  decreases (throw.rolls.size - throw.rolls_done, throw.rest_beats - throw.beats_rested)
+
+  if throw.has_landed() { return flock.pips.count(cell => cell.face == throw.pose.top) }
+  (next_flock, next_throw) = try after_beat(flock, throw)
+  left_alone(next_flock, next_throw)
+}
+
+// A claim can't call a function that edits its arguments.
+fn after_beat(take flock: Flock, take throw: Throw) -> (Flock, Throw)? {
+  require not throw.has_landed()
+
+  beat(edit flock, edit throw)
+  (flock, throw)
+}

@@ -4,7 +4,7 @@ import random { Rng }
 import ./cube { Course, Face }
 import ./flock { Flock, dog_after_step, felt_holds }
 import ./pose { Pose, upright }
-import ./round { Round, has_had_a_beat, is_fair }
+import ./round { Round, has_had_a_beat, is_fair, left_alone }
 import ./throw { is_fresh, is_one_beat_on }
 
 // A round waits until the player is ready, and again while it's paused. When it lands, its promise
@@ -42,10 +42,21 @@ pub type Game {
   claim every method except [beat, restart] { @round.flock.pips == old @round.flock.pips }
   claim every method except [beat, next_round, restart] { @round.throw == old @round.throw }
   claim every method except [walk_dog, restart] { @round.flock.dog == old @round.flock.dog }
+  // Unless the dog moves, a round that's heading for a wrong landing stays that way. Each is dealt
+  // heading for one, so a dog that keeps still never keeps a promise.
+  claim every method {
+    if @round.flock.dog == old @round.flock.dog and needs_herding(old @round) {
+      needs_herding(@round) and @phase is not :kept
+    }
+  }
   claim every method { @best == max(old @best, @streak) }
 
 spec fn pips_on_top(current: Round) -> Int {
   current.flock.pips.count(cell => cell.face == current.throw.pose.top)
+}
+
+spec fn needs_herding(current: Round) -> Bool {
+  left_alone(current.flock, current.throw) is some(count) and count != current.promise
 }
 
 spec fn is_new_round(game: Game, flock: Flock, pose: Pose) -> Bool {
@@ -53,6 +64,7 @@ spec fn is_new_round(game: Game, flock: Flock, pose: Pose) -> Bool {
     and game.round.flock == flock
     and is_fresh(game.round.throw, pose)
     and is_fair(game.round, game.streak)
+    and needs_herding(game.round)
 }
 
 spec fn is_new_streak(game: Game) -> Bool {

@@ -65,6 +65,10 @@ fn choose_rolls(edit rng: Rng, count: Size) -> List<Compass> {
 }
 
 fn choose_promise(edit rng: Rng, idle: Size, reach: Size) -> Promise {
+  require reach >= 1
+
+  claim is_fair_promise(result, idle, reach)
+
   numbers: [Promise; 6] = [1, 2, 3, 4, 5, 6]
   near = numbers.filter(number => 1 <= (number - idle).abs() <= reach)
 
@@ -74,8 +78,15 @@ fn choose_promise(edit rng: Rng, idle: Size, reach: Size) -> Promise {
 
 // How many pips would land on top if the dog kept still.
 fn idle_count(start: Flock, take throw: Throw) -> Size {
+  claim left_alone(start, old throw) == result
+
   var flock = start
-  while not throw.has_landed() { beat(edit flock, edit throw) }
+  while not throw.has_landed() {
+    invariant left_alone(flock, throw) == left_alone(start, old throw)
+
+    beat(edit flock, edit throw)
+  }
+
   flock.count_on(throw.pose.top)
 }
 

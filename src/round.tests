@@ -1,4 +1,4 @@
-import ./cube { Cell }
+import ./cube { Cell, neighbors }
 import ./pose { upright }
 
 test "left alone, the ace slides two cells as the die leans, and stops when it's pinned" {
@@ -61,4 +61,32 @@ test "each streak gets its rolls and its time, and promises at every distance up
   }
 
   expect distances.keys().sorted() == [1, 2, 3][..reach]
+}
+
+fn played_out(take round: Round) -> Round {
+  while not round.throw.has_landed() { beat(edit round.flock, edit round.throw) }
+  round
+}
+
+// How far the landing will be from the promise if the dog keeps still.
+fn idle_miss(round: Round) -> Int {
+  landed = played_out(round)
+  (landed.flock.count_on(landed.throw.pose.top) - round.promise).abs()
+}
+
+// The proof allows a face that's too crowded to be in reach, so this checks that deals avoid one.
+test "promises stay in reach at every difficulty, as the pips bunch up and the dog roams" {
+  (streak, reach) = each((0, 1), (2, 1), (3, 2), (6, 2), (10, 3), (15, 3))
+  var rng = random.new(each(0..3)), flock = Flock.new(), pose = upright
+  for _ in 0..40 {
+    var round = deal(edit rng, flock, pose, streak)
+    expect 1 <= idle_miss(round) <= reach
+
+    for _ in 0..10 {
+      round.flock.walk_dog(neighbors(round.flock.dog.cell.face)[rng.below(4)])
+    }
+
+    landed = played_out(round)
+    (flock, pose) = (landed.flock, landed.throw.pose)
+  }
 }
