@@ -1,7 +1,8 @@
-import ./cube { neighbors }
+import ./cube { Course, neighbors }
 import ./flock { Flock }
 import ./game { Game }
-import ./pose { upright }
+import ./pose { Pose, upright }
+import ./reading { Glyph, glyphs, round_in_play }
 import ./throw { Throw }
 
 test "an ordinary die, unfolded for one roll to the east" {
@@ -48,4 +49,111 @@ test "all twenty-one pips are drawn in their places, wherever the dog goes" (
     drawn = picture.lines()[at.row].char_list()[2 * at.column]
     expect drawn == if cell.face == throw.pose.bottom() { '○' } else { '●' }
   }
+}
+
+fn all_cells() -> List<Cell> {
+  Face.all.flat_map(face => List.filled_by(25, at => Cell { face, x: at % 5 - 2, y: at / 5 - 2 }))
+}
+
+// The two characters of a square.
+fn halves(picture: [List<Glyph>], at: Square) -> List<Glyph> {
+  picture[at.row][2 * at.column..2 * at.column + 2]
+}
+
+test "no two of the faces, the felt, the glare and the dog have the same color" {
+  colors = Face.all.map(palette.tint) + [palette.felt, palette.glare, palette.dog.background]
+  expect colors.all(color => colors.count(other => other == color) == 1)
+}
+
+test "the glare is yellow for two cells each way, and other cells have their face's color" (
+  seed: u32,
+  pose: Pose,
+) {
+  current = round_in_play(seed, pose)
+  Round { flock, throw, .. } = current
+  picture = glyphs(draw(current))
+  near = neighbors(flock.dog.cell.face).map(toward => Course { ..flock.dog, toward }.next())
+  for cell in all_cells() {
+    is_in_sight = near.any(way => way.cell == cell or way.next().cell == cell)
+    is_felt = cell.face == throw.pose.bottom()
+    has_pip = flock.pips.has(cell)
+
+    // A pinned pip isn't scared, so it isn't lit.
+    var expected = if is_felt { palette.felt } else { palette.tint(cell.face) }
+    if is_in_sight and not (is_felt and has_pip) { expected = :numbered(221) }
+    if cell == flock.dog.cell { expected = palette.dog.background }
+
+    shown = halves(picture, square(throw.landing(), cell))
+    expect shown.all(half => half.style.background == expected and half.style.color != expected)
+
+    is_scared = has_pip and is_in_sight and not is_felt
+    expect (shown[1].char == '!') == is_scared
+    expect (shown[0].style.color == palette.alarm) == is_scared
+    expect (shown[0].char is '●' | '○') == has_pip
+    expect shown.any(half => half.char == '@') == (cell == flock.dog.cell)
+  }
+}
+
+test "in every unfolding, just the cut edges are dashed, in the tint of the face that they lead to" {
+  top = each(Face.all)
+  throw = Throw.new(Pose { top, east: neighbors(top)[each(0..4)] }, [:east], 20)
+  landing = throw.landing()
+  picture = glyphs(draw(Round { flock: Flock.new(), throw, promise: 1 }))
+  var cuts = 0
+  for face in Face.all {
+    middle = Cell { face, x: 0, y: 0 }
+    at = square(landing, middle)
+    for arrow in Arrow.all {
+      beyond = Course { cell: middle, toward: panel(landing, face).toward(arrow) }
+        .next()
+        .next()
+        .next().cell
+      is_cut = square(landing, beyond) != at.moved(arrow, 4)
+      if is_cut { cuts += 1 }
+
+      along = Arrow.all[(Int(arrow) + 1) % 4]
+      gutter =
+        [-2, -1, 0, 1, 2].flat_map(steps => halves(picture, at.moved(arrow, 3).moved(along, steps)))
+      dashes = gutter.filter(glyph => glyph.char is '╍' | '╏')
+      expect dashes.is_empty() != is_cut
+      expect dashes.all(dash => dash.style.color == palette.tint(beyond.face))
+    }
+  }
+
+  // Unfolding a cube cuts seven edges, and each is seen from both sides.
+  expect cuts == 14
+}
+
+test "the small arrows point the way that a pip would slide, and the dog the way that it faces" (
+  seed: u32,
+  pose: Pose,
+) {
+  current = round_in_play(seed, pose)
+  Round { flock, throw, .. } = current
+  picture = glyphs(draw(current))
+  for cell in all_cells() {
+    if flock.pips.has(cell) or (cell.face == throw.pose.bottom() and cell != flock.dog.cell) {
+      continue
+    }
+
+    shown = halves(picture, square(throw.landing(), cell)).map(half => "{half.char}").join("")
+    if cell == flock.dog.cell {
+      facing = way_on_screen(throw.landing(), cell.face, flock.dog.toward)
+      expect shown == ["@^", "@>", "@v", "<@"][facing]
+    } else if cell.x % 2 == 0
+        and cell.y % 2 == 0
+        and throw.pose.downhill(cell.face, throw.lean()) is some(downhill) {
+      expect shown == ["↑ ", "→ ", "↓ ", "← "][way_on_screen(throw.landing(), cell.face, downhill)]
+    } else {
+      expect shown == "· "
+    }
+  }
+}
+
+// Which way a step along this face goes on the screen, counting clockwise from 0 for up.
+fn way_on_screen(landing: Pose, face: Face, toward: Face) -> Int {
+  start = Course { cell: Cell { face, x: 0, y: 0 }, toward }
+  (from, to) = (square(landing, start.cell), square(landing, start.next().cell))
+  [(0, -1), (1, 0), (0, 1), (-1, 0)].find((to.column - from.column, to.row - from.row))
+    else panic("that isn't one square away")
 }

@@ -1,0 +1,34 @@
+// Helpers for tests that read what was drawn.
+import random
+import extra/tui { Frame, Style }
+import ./cube { neighbors }
+import ./flock { Flock }
+import ./pose { Pose }
+import ./round { Round }
+
+pub data Glyph { char: Char, style: Style }
+
+// Every character of the frame with its colors, by row and then by column.
+pub fn glyphs(frame: Frame) -> List<List<Glyph>> {
+  blank = Glyph { char: ' ', style: Style {} }
+  var rows = frame.runs().map(runs => runs.flat_map(run => run.text.char_list()
+    .map(char => Glyph { char, style: run.style })))
+  rows.grow_to(frame.rows, [])
+  for edit row in rows { row.grow_to(frame.columns, blank) }
+  rows
+}
+
+// A round of any difficulty, stopped at any beat, in which the dog has roamed the die.
+pub fn round_in_play(seed: u32, pose: Pose) -> Round {
+  var rng = random.new(seed)
+  streak = rng.below(20)
+  var current = round.deal(edit rng, Flock.new(), pose, streak)
+  for _ in 0..rng.below(current.throw.total_beats() + 1) {
+    round.beat(edit current.flock, edit current.throw)
+    dog = current.flock.dog
+    toward = if rng.chance(0.5) { dog.toward } else { neighbors(dog.cell.face)[rng.below(4)] }
+    current.flock.walk_dog(toward)
+  }
+
+  current
+}
