@@ -1,6 +1,7 @@
 import random
 import ./flock { Flock }
-import ./pose { upright }
+import ./pose { Pose, upright }
+import ./reading { glyphs, round_in_play }
 
 fn sample(beats: Int) -> Text {
   var throw = Throw.new(upright, [:east, :north], 20)
@@ -36,4 +37,48 @@ test "every throw fits on the table" (seed: u32, streak: u8) {
   picture = draw_table(dealt).text()
   expect Arrow.all.sum(arrow => picture.count(arrow.symbol)) == dealt.rolls.size
   expect picture.count("★") == 1
+}
+
+test "from the marked tile on, the die rolls just as the path shows" (seed: u32, pose: Pose) {
+  var current = round_in_play(seed, pose)
+  picture = glyphs(draw(current))
+  var row =
+    picture.find_where(line => line.any(glyph => glyph.char == '[')) else panic("no tile is marked")
+  var column = picture[row].find_where(glyph => glyph.char == '[') else panic("no tile is marked")
+  loop {
+    before = current.throw.pose
+    name = picture[row - 1][column..column + 5]
+    expect name.map(glyph => "{glyph.char}").join("").trim() == before.top.name
+    expect name.all(glyph => glyph.style.background == palette.tint(before.top))
+
+    while current.throw.pose == before and not current.throw.has_landed() { current.throw.beat() }
+    mark = picture[row][column + 2].char
+    expect (mark == '★') == current.throw.has_landed()
+    (way, across, downward) = match mark {
+      '↑' => (Compass.north, 0, -2)
+      '→' => (Compass.east, 5, 0)
+      '↓' => (Compass.south, 0, 2)
+      '←' => (Compass.west, -5, 0)
+      else => break
+    }
+
+    expect current.throw.pose.bottom() == before.side(way)
+    (column, row) = (column + across, row + downward)
+  }
+}
+
+test "the time bar fills evenly, and reaches each arrow as that roll comes" {
+  expect [0, 10, 20, 40, 60].map(beats => "{sample(beats).lines()[6]}") == [
+    "─────────→────────↑────────",
+    "━━━━─────→────────↑────────",
+    "━━━━━━━━━→────────↑────────",
+    "━━━━━━━━━→━━━━━━━━↑────────",
+    "━━━━━━━━━→━━━━━━━━↑━━━━━━━━",
+  ]
+}
+
+test "the advice is green only when the count is right" (promise: Promise) {
+  // Four pips start on sand, which this throw lands on top.
+  current = Round { flock: Flock.new(), throw: Throw.new(upright, [:east, :north], 20), promise }
+  expect glyphs(draw(current))[3][9].style.color == if promise == 4 { :green } else { :red }
 }
