@@ -2,7 +2,7 @@ import ./cube { Course, neighbors }
 import ./flock { Flock }
 import ./game { Game }
 import ./pose { Pose, upright }
-import ./reading { Glyph, glyphs, round_in_play }
+import ./reading { Glyph, glyphs, round_in_play, way_on_screen }
 import ./throw { Throw }
 
 test "an ordinary die, unfolded for one roll to the east" {
@@ -148,12 +148,4 @@ test "the small arrows point the way that a pip would slide, and the dog the way
       expect shown == "· "
     }
   }
-}
-
-// Which way a step along this face goes on the screen, counting clockwise from 0 for up.
-fn way_on_screen(landing: Pose, face: Face, toward: Face) -> Int {
-  start = Course { cell: Cell { face, x: 0, y: 0 }, toward }
-  (from, to) = (square(landing, start.cell), square(landing, start.next().cell))
-  [(0, -1), (1, 0), (0, 1), (-1, 0)].find((to.column - from.column, to.row - from.row))
-    else panic("that isn't one square away")
 }

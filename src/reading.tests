@@ -1,10 +1,11 @@
 // Helpers for tests that read what was drawn.
 import random
 import extra/tui { Frame, Style }
-import ./cube { neighbors }
+import ./cube { Cell, Course, Face, neighbors }
 import ./flock { Flock }
 import ./pose { Pose }
 import ./round { Round }
+import ./unfolding { square }
 
 pub data Glyph { char: Char, style: Style }
 
@@ -31,4 +32,12 @@ pub fn round_in_play(seed: u32, pose: Pose) -> Round {
   }
 
   current
+}
+
+// Which way a step along this face goes on the screen, counting clockwise from 0 for up.
+pub fn way_on_screen(landing: Pose, face: Face, toward: Face) -> Int {
+  start = Course { cell: Cell { face, x: 0, y: 0 }, toward }
+  (from, to) = (square(landing, start.cell), square(landing, start.next().cell))
+  [(0, -1), (1, 0), (0, 1), (-1, 0)].find((to.column - from.column, to.row - from.row))
+    else panic("that isn't one square away")
 }

@@ -1,4 +1,6 @@
-import ./cube { Face }
+import random
+import ./cube { Course, Face, neighbors }
+import ./reading { glyphs, way_on_screen }
 import ./sheepdog
 import ./unfolding { Square, square }
 
@@ -11,9 +13,11 @@ fn Sitting.new(seed: u64 = 1) -> Sitting {
   sitting
 }
 
-fn Sitting.screen(edit self) -> Text {
-  @session.render((edit provider) => with ui.View = edit provider { show(edit @playing) }).text()
+fn Sitting.frame(edit self) -> Frame {
+  @session.render((edit provider) => with ui.View = edit provider { show(edit @playing) })
 }
+
+fn Sitting.screen(edit self) -> Text { @frame().text() }
 
 fn Sitting.press(edit self, keys: Str) {
   @session.send_keys(keys)
@@ -147,4 +151,78 @@ test "the last of a line spills from rose onto sand" {
   sitting.win_and_watch_a_roll("sswd")
   expect sitting.pips_shown(:rose) == [(5, 2)]
   expect sitting.pips_shown(:sand) == [(1, 1), (2, 1), (4, 1), (5, 1)]
+}
+
+test "on every face, a key sends the dog one step that way on the screen, and moves nothing else" {
+  seed = each(1..=4)
+  var sitting = Sitting.new(u64(seed)), rng = random.new(seed), tried = Set<(Face, Int)>()
+  dealt = sitting.playing.round
+  while tried.size < 6 * 4 {
+    key = rng.below(4)
+    for _ in 0..=rng.below(4) {
+      from = sitting.playing.round.flock.dog.cell
+      toward = neighbors(from.face)
+          .first_where(way => way_on_screen(dealt.throw.landing(), from.face, way) == key)
+        else panic("nothing leads that way")
+      to = Course { cell: from, toward }.next().cell
+      sitting.press(["w", "d", "s", "a"][key])
+      expect sitting.playing.round.flock.dog.cell
+        == if dealt.flock.pips.has(to) { from } else { to }
+      tried.add((from.face, key))
+    }
+  }
+
+  expect sitting.playing.round.flock.pips == dealt.flock.pips
+  expect sitting.playing.round.throw == dealt.throw
+}
+
+test "a beat comes each quarter of a second, whether or not the dog is running" {
+  keys = each("", "d")
+  var sitting = Sitting.new()
+  sitting.press(" ")
+  for beats in 0..8 {
+    sitting.session.advance(249ms)
+    sitting.press(keys)
+    expect sitting.playing.round.throw.beats_done() == beats
+    sitting.session.advance(1ms)
+    sitting.press(keys)
+    expect sitting.playing.round.throw.beats_done() == beats + 1
+  }
+}
+
+test "neither time nor Enter moves anything during a pause" {
+  var sitting = Sitting.new()
+  sitting.press("d")
+  sitting.wait(3)
+  sitting.press(" ")
+  paused = sitting.playing.round
+  sitting.press("\r")
+  sitting.wait(8)
+  expect sitting.playing.round == paused
+  sitting.press(" ")
+  sitting.wait(1)
+  expect sitting.playing.round.throw.beats_done() == 4
+}
+
+test "the board and the sidebar reach the screen whole and in color" {
+  (size, left, top) = each(((80, 23), 0, 1), ((81, 24), 0, 1), ((120, 41), 20, 10))
+  var sitting = Sitting.new()
+  sitting.session.resize(size)
+  sitting.press("dd\r\r")
+  screen = glyphs(sitting.frame())
+  current = sitting.playing.round
+  for (column, part) in [(left, board.draw(current)), (left + 52, sidebar.draw(current))] {
+    for row, line in glyphs(part) { expect screen[top + row][column..column + line.size] == line }
+  }
+}
+
+test "the README's first win works" {
+  var sitting = Sitting.new(5)
+  for key in ["\x1b[C", "\x1b[A", "\x1b[A"] {
+    sitting.press(key)
+    sitting.wait(2)
+  }
+
+  sitting.wait(90)
+  expect sitting.screen().contains("4 on top, as promised.")
 }
