@@ -109,6 +109,7 @@ pub spec fn has_had_a_beat(before: Flock, after: Flock, throw: Throw) -> Bool {
 pub fn beat(edit flock: Flock, edit throw: Throw) {
   require not throw.has_landed()
 
+  claim never panics
   claim felt_holds(old flock, flock, (old throw).pose.bottom())
   claim has_had_a_beat(old flock, flock, old throw) and is_one_beat_on(old throw, throw)
 

@@ -66,6 +66,7 @@ pub fn Throw.preview(self, count: Size) -> Pose {
 }
 
 pub fn Throw.landing(self) -> Pose {
+  claim result == after_rolls(@start, @rolls)
   claim if @has_landed() { result == @pose }
 
   @preview(@rolls.size)
