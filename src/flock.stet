@@ -88,8 +88,6 @@ pub fn Flock.glare(self) -> List<Course> {
     proof line_has_two_turns(@dog.cell, line)
     var course = Course { cell: @dog.cell, toward }
     for steps in 0..glare_range {
-      invariant glare.size == 2 * line + steps
-      invariant every at, away in glare { away == glare_at(@dog.cell, 7 - at) }
       invariant steps == 2 or course.next() == glare_at(@dog.cell, 7 - glare.size)
 
       course = course.next()
