@@ -1,7 +1,7 @@
 # Notes
 
 ## Open questions
-None.
+- When scared pips in two lines want the same cell, which should get it? The spec doesn't say. Today it's the fixed order below, which depends on the face that the dog is on, and which nothing on the screen shows.
 
 ## Rules that must always hold
 1. There are always exactly twenty-one pips, each on a cell of its own.

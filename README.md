@@ -24,16 +24,33 @@ The die is unfolded into a cross. The face in the gold frame is the one that wil
 - A dashed edge is one that was cut to unfold the die. It has the tint of the face that it leads to, and your glare shows where you'll come out.
 
 ## What's proved
+The pips and the dog:
 - There are always twenty-one pips (their type fixes that), each on a cell of its own and never on the dog's.
 - A step, whether a pip's or the dog's, leads to the cell that really adjoins it on a solid cube, with the direction turned correctly.
 - No pip moves on, onto or off the face that's against the felt.
 - In a slide, each pip on a slope goes exactly one cell downhill, on a face or over an edge, unless the felt, the dog or a pip that stays put holds it up. No other pip moves, so none slides on a level top.
-- A landing is right exactly when the pips then on top number what was promised. The streak grows by one for each, and for nothing else. Only a wrong landing ends it, and it can't go on after one.
-- The die follows the rolls that were dealt and lands after the set number of beats. Neither the rolls nor the promise change during a round.
-- The unfolding gives each cell its own square and mirrors no face, and cells that it puts side by side really adjoin.
+- Only pips in the glare flee, in the order that NOTES.md gives. Each takes one step: straight away if it can, or else left, or else right. It stays only if it's pinned or boxed in, and it never ends nearer to the dog.
+- Until the landing, the dog takes each step that it's given unless a pip is in the way. Nothing else moves it during a streak.
+
+Time:
+- In a beat of a rolling game, the pips slide once if it's the fourth, eighth and so on of the die's rest. Then they flee once, and the die moves on by exactly one beat.
+- Nothing else moves the pips or the die during a streak, and a beat moves nothing before the start, in a pause or after the landing.
+- The die follows the rolls that were dealt, leans into each for just the eight beats before it, and lands after the set number of beats. Neither the rolls nor the promise change during a round.
+
+Deals and verdicts:
+- Each throw has the rolls and the time (at four beats a second) that the table in NOTES.md gives for the streak, and never doubles back.
+- A dog that keeps still never keeps a promise, wherever it and the pips are. The promise is within the table's reach of what would then land, or is 6 if the face is too crowded for that.
+- A landing is right exactly when the pips then on top number what was promised. The streak grows by one for each, and for nothing else. Only a wrong landing ends it, and it can't go on after one. The best is the longest streak so far.
+
+The unfolding gives each cell its own square and mirrors no face, and cells that it puts side by side really adjoin.
 
 ## What's only tested
-- When the slides come, and when the die leans.
-- Which pips flee, when, and which way.
-- The keys, the clock, and the drawing of the board and the preview.
-- That a dog who keeps still loses, and that a searching player can keep a streak of eighteen on three seeds. Nothing shows that every round can be won.
+The proofs stop at the game's state and the unfolding's grid. They count beats and steps, and know nothing of the terminal.
+- That each key sends the dog that way on the screen, what Space, Enter and `q` do, and that a beat comes each quarter of a second unless the terminal is too small.
+- All of the drawing: the pips and the dog, the colors of the glare, the faces and the cut edges, the downhill arrows, the time bar, and that the path which is drawn is the one that the die takes.
+- That the pips start as on an ordinary die.
+- That deals avoid a face that's too crowded for any promise to be in reach. A deal tries only 21 throws, so it can still happen.
+- That a searching player can keep a streak of eighteen on three seeds. Nothing shows that every round can be won.
+
+## What's checked at run time
+Moving the pips and the die on by a beat is proved never to panic. The other proofs are about calls that return. An index, a sum or a `require` that the compiler can't settle is checked as the game runs, and if that check fails, the key or beat that caused it is undone.
