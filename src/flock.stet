@@ -117,7 +117,17 @@ pub fn Flock.flee(edit self, pose: Pose) {
 
     proof lines_never_cross(@dog.cell, turn)
     prove every pip in 0..pip_count { place_at(old self, self, pip, turn) == @pips[pip] }
-    if starts.find(away.cell) is some(pip) { @scare_pip(pip, away, pose.bottom()) }
+    pip = starts.find(away.cell) else continue
+    spec so_far = self
+    @scare_pip(pip, away, pose.bottom())
+
+    // A pip's step doesn't change what was open at its own turn, or at an earlier one.
+    prove every earlier in 0..=turn {
+      every cell: Cell {
+        is_open_at(old self, self, cell, earlier, pose.bottom())
+          == is_open_at(old self, so_far, cell, earlier, pose.bottom())
+      }
+    }
   }
 }
 
