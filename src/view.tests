@@ -226,3 +226,16 @@ test "the README's first win works" {
   sitting.wait(90)
   expect sitting.screen().contains("4 on top, as promised.")
 }
+
+test "the promise is in reach even when most throws would land on a crowded face" {
+  var sitting = Sitting.new(1_494_965)
+  for keys in ["aa\raa\ra\raawww", "s\rw\rw"] {
+    sitting.press(keys + "\r".repeat(24))
+    expect sitting.screen().contains("Good dog!")
+    sitting.press(" ")
+  }
+
+  sitting.press(" " + "\r".repeat(24))
+  landed = sitting.playing.round
+  expect (landed.flock.count_on(landed.throw.pose.top) - landed.promise).abs() == 1
+}
