@@ -27,10 +27,21 @@ spec fn is_fair_promise(promise: Int, idle: Int, reach: Int) -> Bool {
   if idle > 6 + reach { promise == 6 } else { 1 <= (promise - idle).abs() <= reach }
 }
 
+// However the die is thrown, too many pips would land for any promise to be in reach.
+spec fn is_crowded_every_way(flock: Flock, pose: Pose, streak: Int) -> Bool {
+  every throw: Throw {
+    if is_fresh(throw, pose) and is_fair_throw(throw, streak) {
+      left_alone(flock, throw) is some(idle) and idle > 6 + terms(streak).reach
+    }
+  }
+}
+
 pub spec fn is_fair(round: Round, streak: Int) -> Bool {
   is_fair_throw(round.throw, streak)
     and left_alone(round.flock, round.throw) is some(idle)
     and is_fair_promise(round.promise, idle, terms(streak).reach)
+    and ((round.promise - idle).abs() <= terms(streak).reach
+      or is_crowded_every_way(round.flock, round.throw.pose, streak))
 }
 
 // How many pips will land on top if the game's own beats are all that happens from here on. It's
