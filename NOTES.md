@@ -23,7 +23,7 @@
 - Pips slide one cell a second. The die leans for the two seconds before each roll, and only then does the top slope.
 - After its last roll the die settles for as long as it rested between rolls, and is then judged.
 - A throw never doubles back. Its rolls and its length depend on the streak, as in the table below.
-- A promise is from 1 to 6, and is never what would land if the dog kept still. It's within the table's reach of that. If every throw that's tried lands on a face too crowded for that, it's 6.
+- A promise is from 1 to 6, and is never what would land if the dog kept still. It's within the table's reach of that. A throw that lands too many pips for that is dealt only if every other would too, and then the promise is 6.
 - The die is unfolded afresh for each round, around the face that will land on top.
 - The game stands still while the terminal is too small.
 - The best streak lasts until the program ends. Nothing is saved.

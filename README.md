@@ -39,7 +39,7 @@ Time:
 
 Deals and verdicts:
 - Each throw has the rolls and the time (at four beats a second) that the table in NOTES.md gives for the streak, and never doubles back.
-- A dog that keeps still never keeps a promise, wherever it and the pips are. The promise is within the table's reach of what would then land, or is 6 if the face is too crowded for that.
+- A dog that keeps still never keeps a promise, wherever it and the pips are. The promise is within the table's reach of what would then land, unless every throw that could be dealt lands too many pips for that, and then it's 6.
 - A landing is right exactly when the pips then on top number what was promised. The streak grows by one for each, and for nothing else. Only a wrong landing ends it, and it can't go on after one. The best is the longest streak so far.
 
 The unfolding gives each cell its own square and mirrors no face, and cells that it puts side by side really adjoin.
@@ -49,7 +49,7 @@ The proofs stop at the game's state and the unfolding's grid. They count beats a
 - That each key sends the dog that way on the screen, what Space, Enter and `q` do, and that a beat comes each quarter of a second unless the terminal is too small.
 - All of the drawing: the pips and the dog, the colors of the glare, the faces and the cut edges, the downhill arrows, the time bar, and that the path which is drawn is the one that the die takes.
 - That the pips start as on an ordinary die.
-- That deals avoid a face that's too crowded for any promise to be in reach. A deal tries only 21 throws, so it can still happen.
+- That the pips never bunch up so much that every throw lands too many.
 - That a searching player can keep a streak of eighteen on three seeds. Nothing shows that every round can be won.
 
 ## What's checked at run time

@@ -4,6 +4,15 @@ import ./cube { Face }
 // A direction along the table.
 pub type Compass = north | east | south | west
 
+pub fn Compass.opposite(self) -> Compass {
+  match self {
+    :north => :south
+    :east => :west
+    :south => :north
+    :west => :east
+  }
+}
+
 // The faces that look up and east.
 pub data Pose { top: Face, east: Face } where top.borders(east)
 

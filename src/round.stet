@@ -9,8 +9,6 @@ import ./throw { Throw, is_fresh, is_one_beat_on }
 // Pips flee at every beat, but slide more slowly, so the dog can drive them uphill.
 const beats_per_slide = 4
 
-const max_redeals = 20
-
 pub type Promise = Int where 1 <= it <= 6
 
 pub data Round { flock: Flock, throw: Throw, promise: Promise }
@@ -36,12 +34,46 @@ pub fn deal(edit rng: Rng, flock: Flock, pose: Pose, streak: Size) -> Round {
   var throw = choose_throw(edit rng, pose, level)
 
   // Pips bunch up over a long streak, so avoid a face that can't be brought down to six in time.
-  for _ in 0..max_redeals {
-    if idle_count(flock, copy throw) <= 6 + level.reach { break }
-    throw = choose_throw(edit rng, pose, level)
+  if is_crowded(flock, throw, level) {
+    throw = rng.choice(uncrowded_throws(flock, pose, level)) else throw
   }
 
   Round { flock, throw, promise: choose_promise(edit rng, idle_count(flock, throw), level.reach) }
+}
+
+fn is_crowded(flock: Flock, throw: Throw, level: Difficulty) -> Bool {
+  idle_count(flock, throw) > 6 + level.reach
+}
+
+fn uncrowded_throws(flock: Flock, pose: Pose, level: Difficulty) -> List<Throw> {
+  all_rolls(level.rolls)
+    .map(rolls => Throw.new(pose, rolls, level.rest_beats))
+    .filter(throw => not is_crowded(flock, throw, level))
+}
+
+// Every way to roll this many times without doubling back.
+fn all_rolls(count: Size) -> List<List<Compass>> {
+  claim every rolls in result { rolls.size == count and not doubles_back(rolls) }
+  claim every rolls: List<Compass> {
+    if rolls.size == count and not doubles_back(rolls) { result.has(rolls) }
+  }
+
+  if count == 0 { return [[]] }
+  shorter = all_rolls(count - 1)
+  longer = shorter.flat_map(with_one_more_roll)
+  prove every rolls: List<Compass> {
+    if rolls.size == count and not doubles_back(rolls) { longer.has(rolls) }
+  } by {
+    prove rolls == rolls[..count - 1] + [rolls[count - 1]]
+    prove shorter.has(rolls[..count - 1])
+    prove with_one_more_roll(rolls[..count - 1]).has(rolls)
+  }
+
+  longer
+}
+
+fn with_one_more_roll(rolls: List<Compass>) -> List<List<Compass>> {
+  Compass.all.filter(way => not rolls.has(way.opposite())).map(way => rolls + [way])
 }
 
 fn choose_throw(edit rng: Rng, pose: Pose, level: Difficulty) -> Throw {

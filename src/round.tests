@@ -74,7 +74,8 @@ fn idle_miss(round: Round) -> Int {
   (landed.flock.count_on(landed.throw.pose.top) - round.promise).abs()
 }
 
-// The proof allows a face that's too crowded to be in reach, so this checks that deals avoid one.
+// The proof allows for pips so bunched that no throw is in reach, so this checks that one always
+// is.
 test "promises stay in reach at every difficulty, as the pips bunch up and the dog roams" {
   (streak, reach) = each((0, 1), (2, 1), (3, 2), (6, 2), (10, 3), (15, 3))
   var rng = random.new(each(0..3)), flock = Flock.new(), pose = upright
