@@ -190,6 +190,17 @@ test "a beat comes each quarter of a second, whether or not the dog is running" 
   }
 }
 
+test "the die rolls on for a player who pauses after every step" {
+  var sitting = Sitting.new()
+  for _ in 0..50 {
+    sitting.press("d")
+    sitting.session.advance(200ms)
+    sitting.press(" ")
+  }
+
+  expect sitting.playing.round.throw.beats_done() == 40
+}
+
 test "neither time nor Enter moves anything during a pause" {
   var sitting = Sitting.new()
   sitting.press("d")
