@@ -31,6 +31,18 @@ fn Sitting.wait(edit self, beats: Int) {
   }
 }
 
+// Lets time pass as the event loop does, which runs the view only when one of its timers is due.
+fn Sitting.sleep(edit self, time: Duration) {
+  var left = time
+  while @session.next_timeout() is some(timeout) and timeout <= left {
+    @session.advance(timeout)
+    left -= timeout
+    _ = @frame()
+  }
+
+  @session.advance(left)
+}
+
 fn Sitting.dog_square(self) -> Square {
   square(@playing.round.throw.landing(), @playing.round.flock.dog.cell)
 }
@@ -199,6 +211,40 @@ test "the die rolls on for a player who pauses after every step" {
   }
 
   expect sitting.playing.round.throw.beats_done() == 40
+}
+
+type Interruption = step | space | hurry | resize
+
+test "each quarter of a second that the die is seen rolling is a beat, however it's broken up" (
+  moves: [(Interruption, u8); 16],
+) {
+  var sitting = Sitting.new(), is_rolling = false, is_seen = true, rolled = 0s
+  for (interruption, ticks) in moves {
+    match interruption {
+      :step => {
+        sitting.press("d")
+        if is_seen { is_rolling = true }
+      }
+      :space => {
+        sitting.press(" ")
+        if is_seen { is_rolling = not is_rolling }
+      }
+      :hurry => {
+        sitting.press("\r")
+        if is_seen and is_rolling { rolled += 1s }
+      }
+      :resize => {
+        is_seen = not is_seen
+        sitting.session.resize((if is_seen { 80 } else { 79 }, 24))
+        _ = sitting.frame()
+      }
+    }
+
+    time = 1900us * Int(ticks)  // Up to nearly two beats, which leaves the die short of landing.
+    sitting.sleep(time)
+    if is_seen and is_rolling { rolled += time }
+    expect sitting.playing.round.throw.beats_done() == rolled.ms() / 250
+  }
 }
 
 test "neither time nor Enter moves anything during a pause" {
