@@ -16,7 +16,7 @@
 
 ## Other rules
 - A face is 5 by 5 cells. Each streak starts from an ordinary die, and after that the pips and the dog stay where they landed.
-- Time runs at four beats a second. The dog takes one step for each key, at once, and a pip blocks it.
+- Time runs at four beats a second, and a pause keeps the part of a beat that had passed. The dog takes one step for each key, at once, and a pip blocks it.
 - A pip may not walk onto the face that's against the felt, so sliding pips gather along the bottom rim. The felt doesn't stop the dog.
 - The glare reaches two cells in each of four straight lines, over edges too. At each beat a pip in it steps straight away, or if that's blocked to its left, or else to its right.
 - Scared pips run one at a time, so one can take or free a cell that another wants. In each line the farther pip goes first. The lines go clockwise, from the one toward sand if the dog is on snow or mint, toward mint if it's on plum or sky, and toward plum if it's on rose or sand.

@@ -3,11 +3,10 @@ import extra/term_ui as ui
 import extra/tui { Frame, Key, Style }
 import ./board
 import ./game { Game }
+import ./metronome
 import ./palette
 import ./sidebar
 import ./unfolding { Arrow, panel }
-
-const beat_time = 250ms
 
 // Each press of Enter skips a second, for when the herding is done early.
 const hurry_beats = 4
@@ -27,19 +26,27 @@ pub fn show(edit playing: Game) {
   if ui.is_pressed(:char('q')) { ui.quit() }
   ui.with_size((columns, rows) => {
     // The game stands still while it can't be seen.
-    if columns < screen_columns or rows < screen_rows {
+    is_visible = columns >= screen_columns and rows >= screen_rows
+    if is_visible { handle_keys(edit playing) }
+
+    // A landing drops the metronome, so each round starts with a whole beat.
+    if not playing.round.throw.has_landed()
+        and metronome.is_beat_due(is_running: is_visible and playing.phase is :rolling) {
+      playing.beat()
+    }
+
+    if not is_visible {
       ui.text("Make the terminal at least {screen_columns} by {screen_rows}, or press q to quit.")
       return
     }
 
-    handle_events(edit playing)
     ui.canvas((edit frame) => {
       frame.put_frame((columns - screen_columns) / 2, (rows - screen_rows) / 2, draw(playing))
     })
   })
 }
 
-fn handle_events(edit playing: Game) {
+fn handle_keys(edit playing: Game) {
   for arrow in Arrow.all {
     if keys_for(arrow).any(key => ui.is_pressed(key)) {
       home = panel(playing.round.throw.landing(), playing.round.flock.dog.cell.face)
@@ -58,8 +65,6 @@ fn handle_events(edit playing: Game) {
   if ui.is_pressed(:enter) {
     for _ in 0..hurry_beats { playing.beat() }
   }
-
-  if playing.phase is :rolling and ui.every("beat", beat_time) { playing.beat() }
 }
 
 fn draw(playing: Game) -> Frame {

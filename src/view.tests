@@ -247,6 +247,27 @@ test "each quarter of a second that the die is seen rolling is a beat, however i
   }
 }
 
+test "a round that was hurried to its end leaves no part of a beat to the next" {
+  var sitting = Sitting.new()
+  sitting.press(" ")
+  sitting.sleep(200ms)
+  sitting.press("\r".repeat(24) + "  ")
+  sitting.sleep(249ms)
+  expect sitting.playing.round.throw.beats_done() == 0
+  sitting.sleep(1ms)
+  expect sitting.playing.round.throw.beats_done() == 1
+}
+
+test "the beats that a suspended game missed aren't made up, and a paused one sets no timer" {
+  var sitting = Sitting.new()
+  sitting.press(" ")
+  sitting.session.advance(1h)
+  sitting.sleep(249ms)
+  expect sitting.playing.round.throw.beats_done() == 1
+  sitting.press(" ")
+  expect sitting.session.next_timeout() is none
+}
+
 test "neither time nor Enter moves anything during a pause" {
   var sitting = Sitting.new()
   sitting.press("d")
