@@ -1,3 +1,5 @@
+import colors { ColorSupport }
+import extra/tui { Run, format_runs }
 import ./cube { Course, neighbors }
 import ./flock { Flock }
 import ./game { Game }
@@ -92,6 +94,23 @@ test "the glare is yellow for two cells each way, and other cells have their fac
     expect (shown[0].char is '●' | '○') == has_pip
     expect shown.any(half => half.char == '@') == (cell == flock.dog.cell)
   }
+}
+
+// What a terminal with these colors is sent for a square.
+fn as_sent(shown: [Glyph], support: ColorSupport) -> Text {
+  format_runs(shown.map(half => Run { text: "{half.char}", style: half.style }), support)
+}
+
+test "the glare shows on sand with sixteen colors, and with none" {
+  support = each(ColorSupport.ansi16, ColorSupport.no_color)
+  var current = Round { flock: Flock.new(), throw: Throw.new(upright, [:east], 20), promise: 4 }
+  at = square(
+    current.throw.landing(),
+    Course { ..current.flock.dog, toward: :sand }.next().next().cell,
+  )
+  lit = as_sent(halves(glyphs(draw(current)), at), support)
+  current.flock.walk_dog(:sky)
+  expect lit != as_sent(halves(glyphs(draw(current)), at), support)
 }
 
 test "in every unfolding, just the cut edges are dashed, in the tint of the face that they lead to" {
