@@ -113,6 +113,25 @@ test "the glare shows on sand with sixteen colors, and with none" {
   expect lit != as_sent(halves(glyphs(draw(current)), at), support)
 }
 
+test "on any terminal, no cell in the glare looks like one that's out of it" (
+  seed: u32,
+  pose: Pose,
+  support: ColorSupport,
+) {
+  current = round_in_play(seed, pose)
+  Round { flock, throw, .. } = current
+  picture = glyphs(draw(current))
+  glare = flock.glare().map(away => away.cell)
+  var lit = Set<Text>(), unlit = Set<Text>()
+  for cell in all_cells() {
+    is_pinned = cell.face == throw.pose.bottom() and flock.pips.has(cell)
+    edit looks = if glare.has(cell) and not is_pinned { lit } else { unlit }
+    looks.add(as_sent(halves(picture, square(throw.landing(), cell)), support))
+  }
+
+  expect not lit.has_any(unlit)
+}
+
 test "in every unfolding, just the cut edges are dashed, in the tint of the face that they lead to" {
   top = each(Face.all)
   throw = Throw.new(Pose { top, east: neighbors(top)[each(0..4)] }, [:east], 20)
