@@ -18,7 +18,7 @@ For a first win with that seed, press right, up and up, about half a second apar
 ## How to play
 The die is unfolded into a cross. The face in the gold frame is the one that will land on top. Beside it are the promise, the time that's left and the die's path along the table.
 
-- You're the `@>`. A pip `●` in your yellow glare runs straight away from you, so get behind it.
+- You're the `@>`. Your glare is yellow, and marked with `:`. A pip `●` in it runs straight away from you, so get behind it.
 - The small arrows point downhill. Pips slide down the sides, and the face marked TOP spills some as the die tips, so a count that's right now may not stay right.
 - On the face marked FELT, pips `○` are pinned until the next roll.
 - A dashed edge is one that was cut to unfold the die. It has the tint of the face that it leads to, and your glare shows where you'll come out.
@@ -47,7 +47,7 @@ The unfolding gives each cell its own square and mirrors no face, and cells that
 ## What's only tested
 The proofs stop at the game's state and the unfolding's grid. They count beats and steps, and know nothing of the terminal.
 - That each key sends the dog that way on the screen, what Space, Enter and `q` do, and that a beat comes for each quarter of a second of rolling, however pauses or a terminal that's too small break it up.
-- All of the drawing: the pips and the dog, the colors of the glare, the faces and the cut edges, the downhill arrows, the time bar, and that the path which is drawn is the one that the die takes.
+- All of the drawing: the pips and the dog, the colors of the glare, the faces and the cut edges, that the glare shows with few colors or none, the downhill arrows, the time bar, and that the path which is drawn is the one that the die takes.
 - That the pips start as on an ordinary die.
 - That the pips never bunch up so much that every throw lands too many.
 - That a searching player can keep a streak of eighteen on three seeds. Nothing shows that every round can be won.

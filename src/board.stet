@@ -69,13 +69,17 @@ fn appearance(current: Round, cell: Cell, is_in_glare: Bool) -> (Text, Style) {
     return ("● ", Style { color: palette.ink, background })
   }
 
-  if is_pinned { return ("░░", Style { color: palette.felt_nap, background }) }
+  // The glare needs a mark, since some terminals show no color, and some show sand as yellow too.
+  right_half = if is_in_glare { ":" } else if is_pinned { "░" } else { " " }
+  if is_pinned {
+    return ("░{right_half}", Style { color: palette.felt_nap, background })
+  }
 
   // Arrows on every cell would hide the pips.
   has_arrow = cell.x % 2 == 0 and cell.y % 2 == 0
   downhill = throw.pose.downhill(cell.face, throw.lean())
   mark = if has_arrow and downhill is some(toward) { home.arrow(toward).symbol } else { "·" }
-  ("{mark} ", Style { color: palette.faint_ink, background })
+  ("{mark}{right_half}", Style { color: palette.faint_ink, background })
 }
 
 table edge_picture(side: Arrow) -> Str {

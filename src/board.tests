@@ -18,13 +18,13 @@ test "an ordinary die, unfolded for one roll to the east" {
                  ╏← · ← · ← ╏
       plum FELT╍ ╔mint══════╗ snow TOP╍╍  rose╍╍╍╍╍╍
      ╏░░░░░░░░░░ ║← · ← · ← ║ · · · · ·   → · → · → ╏
-     ╏░░○ ○ ○ ░░ ║· ● · ● · ║ · · · · ·   · ● · · · ╏
-     ╏░░░░░░░░░░ ║← · ● · ← ║ · · ● · ·   → · → · → ╏
-     ╏░░○ ○ ○ ░░ ║· ● · ● · ║ · @>· · ·   · · · ● · ╏
-     ╏░░░░░░░░░░ ║← · ← · ← ║ · · · · ·   → · → · → ╏
+     ╏░░○ ○ ○ ░░ ║· ● · ● · ║ · ·:· · ·   · ● · · · ╏
+     ╏░░░░░░░░░░ ║← · ● · ← ║ · ·:● · ·   → · → · → ╏
+     ╏░░○ ○ ○ ░░ ║· ● · ● ·:║ ·:@>·:·:·   · · · ● · ╏
+     ╏░░░░░░░░░░ ║← · ← · ← ║ · ·:· · ·   → · → · → ╏
       ╍╍╍╍╍╍╍╍╍╍ ╚══════════╝ ╍╍╍╍╍╍╍╍╍╍  ╍╍╍╍╍╍╍╍╍╍
                  ╏← · ← · ← ╏
-                 ╏· ● · ● · ╏
+                 ╏· ● · ● ·:╏
                  ╏← · ← · ← ╏
                  ╏· ● · ● · ╏
                  ╏← · ← · ← ╏
@@ -175,15 +175,17 @@ test "the small arrows point the way that a pip would slide, and the dog the way
     }
 
     shown = halves(picture, square(throw.landing(), cell)).map(half => "{half.char}").join("")
+    beside = if flock.glare().any(away => away.cell == cell) { ":" } else { " " }
     if cell == flock.dog.cell {
       facing = way_on_screen(throw.landing(), cell.face, flock.dog.toward)
       expect shown == ["@^", "@>", "@v", "<@"][facing]
     } else if cell.x % 2 == 0
         and cell.y % 2 == 0
         and throw.pose.downhill(cell.face, throw.lean()) is some(downhill) {
-      expect shown == ["↑ ", "→ ", "↓ ", "← "][way_on_screen(throw.landing(), cell.face, downhill)]
+      expect shown
+        == ["↑", "→", "↓", "←"][way_on_screen(throw.landing(), cell.face, downhill)] + beside
     } else {
-      expect shown == "· "
+      expect shown == "·" + beside
     }
   }
 }

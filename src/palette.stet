@@ -1,4 +1,5 @@
-// The game's colors. Color is only a help, since all that the player needs is in the text too.
+// The game's colors. All that they tell the player is in the text too, except for where a cut edge
+// leads. Without color, that shows only once the glare reaches over it.
 import extra/tui { Color, Style }
 import ./cube { Face }
 
