@@ -162,6 +162,21 @@ test "in every unfolding, just the cut edges are dashed, in the tint of the face
   expect cuts == 14
 }
 
+test "each face is named, and TOP and FELT follow the die as it rolls" (seed: u32, pose: Pose) {
+  current = round_in_play(seed, pose)
+  (landing, top) = (current.throw.landing(), current.throw.pose.top)
+  picture = glyphs(draw(current))
+  for face in Face.all {
+    side: Arrow = if face == landing.side(:south) { :down } else { :up }
+    gutter = square(landing, Cell { face, x: 0, y: 0 }).moved(side, 3)
+    label = [-2, -1, 0, 1, 2]
+      .flat_map(steps => halves(picture, gutter.moved(:right, steps)))
+      .filter(glyph => glyph.char is not '╍' | '═')
+    role = if face == top { " TOP" } else if face == top.opposite() { " FELT" } else { "" }
+    expect label.map(glyph => "{glyph.char}").join("") == "{face.name}{role}"
+  }
+}
+
 test "the small arrows point the way that a pip would slide, and the dog the way that it faces" (
   seed: u32,
   pose: Pose,

@@ -31,6 +31,26 @@ test "the next event is announced" {
   expect sample(60).contains("Landed")
 }
 
+test "at any moment, it gives the promise, the face that will really land, and the next roll" (
+  seed: u32,
+  pose: Pose,
+) {
+  var current = round_in_play(seed, pose)
+  shown = draw(current).text()
+  expect shown.contains("Promised: {current.promise}") and shown.count("●") == current.promise
+
+  before = current.throw.pose
+  while current.throw.pose == before and not current.throw.has_landed() { current.throw.beat() }
+  for way in Compass.all {
+    expect shown.contains(way.name) == (current.throw.pose.bottom() == before.side(way))
+  }
+
+  while not current.throw.has_landed() { current.throw.beat() }
+  top = current.throw.pose.top
+  count = current.flock.pips.count(cell => cell.face == top)
+  expect shown.contains("Now on {top.name}: {count}\n")
+}
+
 test "every throw fits on the table" (seed: u32, streak: u8) {
   var rng = random.new(seed)
   dealt = round.deal(edit rng, Flock.new(), upright, streak).throw

@@ -1,6 +1,7 @@
 import random
 import ./cube { Course, Face, neighbors }
 import ./reading { glyphs, way_on_screen }
+import ./round { Round }
 import ./sheepdog
 import ./unfolding { Square, square }
 
@@ -97,6 +98,30 @@ test "a round is won by keys, the next is lost, and space brings a new die" {
   expect sitting.screen().contains("The streak ends at 1.")
   sitting.press(" ")
   expect sitting.screen().contains("Streak 0   Best 1")
+}
+
+test "through a long streak with pauses, the keys steer and the last lines tell the truth" {
+  set_time_limit(120s)
+  var sitting = Sitting.new()
+  for streak in 1..=11 {
+    Round { throw, promise, .. } = copy sitting.playing.round
+    goal = "Have exactly {promise} on {throw.landing().top.name} when"
+    for toward in sheepdog.winning_walk(sitting.playing) {
+      key = way_on_screen(throw.landing(), sitting.playing.round.flock.dog.cell.face, toward)
+      sitting.press(["w", "d", "s", "a"][key] + "  ")
+      expect sitting.screen().contains(goal)
+      sitting.wait(1)
+    }
+
+    expect sitting.screen().contains("{promise} on top, as promised.")
+    expect sitting.screen().contains("Streak {streak}   Best {streak}")
+    sitting.press(" ")
+  }
+
+  sitting.press(" " + "\r".repeat(20))
+  lost = sitting.playing.round
+  count = lost.flock.pips.count(cell => cell.face == lost.throw.pose.top)
+  expect sitting.screen().contains("{count} on top, not {lost.promise}. The streak ends at 11.")
 }
 
 test "the game stands still while the terminal is too small, and q still quits" {
