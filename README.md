@@ -48,7 +48,7 @@ The unfolding gives each cell its own square and mirrors no face, and cells that
 The proofs stop at the game's state and the unfolding's grid. They count beats and steps, and know nothing of the terminal.
 - That each key sends the dog that way on the screen, what Space, Enter and `q` do, and that a beat comes for each quarter of a second of rolling, however pauses or a terminal that's too small break it up.
 - All of the drawing: the pips and the dog, the colors of the glare, the faces and the cut edges, that the glare shows with few colors or none, the downhill arrows, the faces' names, the promise and the verdict, the time bar, and that the path which is drawn is the one that the die takes.
-- That the pips start as on an ordinary die.
+- That the pips start as on an ordinary die, that every allowed throw gets dealt, and that games differ unless they have a seed.
 - That the pips never bunch up so much that every throw lands too many.
 - That a searching player can keep a streak of eighteen on three seeds. Nothing shows that every round can be won.
 

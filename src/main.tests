@@ -1,4 +1,5 @@
 // These tests run the real main on a fake terminal. Time is simulated, so waiting takes no time.
+import clock { FakeRandom }
 import sockets { FakeSignals }
 import system { FakeEnv, FakeLog, FakeStdin, FakeStdout }
 import unix { FakeTerminal }
@@ -42,4 +43,14 @@ test "a seed chooses the throws" {
   Stdin.after(1s, "q")
   with Env = FakeEnv { arguments: ["--seed", "5"] } { expect main() == 0 }
   expect Stdout.out.contains("Have exactly 4 on sky")
+}
+
+test "without a seed, games start differently" with Random = FakeRandom.new() {
+  run_as_written()
+  for _ in 0..8 {
+    Stdin.after(1s, "q")
+    expect main() == 0
+  }
+
+  expect ["north", "east", "south", "west"].count(way => Stdout.out.contains(way)) > 1
 }

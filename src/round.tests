@@ -25,6 +25,16 @@ test "a throw never doubles back" (seed: u32) {
   expect not (rolls.has(:east) and rolls.has(:west))
 }
 
+test "every throw that doesn't double back is dealt sooner or later" {
+  (streak, throws) = each((0, 4), (1, 12), (6, 28), (15, 60))
+  var rng = random.new(1), dealt = Set<List<Compass>>()
+  for _ in 0..10 * throws {
+    dealt.add(deal(edit rng, Flock.new(), upright, streak).throw.rolls)
+  }
+
+  expect dealt.size == throws
+}
+
 test "a bare face and a crowded one get the nearest promise" (seed: u32) {
   var rng = random.new(seed)
   expect choose_promise(edit rng, 0, 1) == 1
