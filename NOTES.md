@@ -1,7 +1,9 @@
 # Notes
 
 ## Open questions
-- When scared pips in two lines want the same cell, which should get it? The spec doesn't say. Today it's the fixed order below, which depends on the face that the dog is on, and which nothing on the screen shows.
+- When scared pips in two lines want the same cell, which should get it? The spec doesn't say. Today it's the fixed order below, which depends on the face that the dog is on, and which nothing on the screen shows. With a dog that runs at random, the order changes where a pip goes in about one round in nine. The line that the dog faces could go first instead.
+- Should the advice under the promise look ahead? Today it counts the pips that are on the face now. So about one round in ten opens with "Just right!" though a dog that keeps still loses it, and one in eight opens with "Herd in" when too many would land, or "Chase out" when too few would. It could count what would land if the dog kept still, which would make the game easier.
+- Must every round be winnable? A deal doesn't check. A searching player that takes one step a beat won all 45,000 rounds that it tried. A deal could run such a search itself, at the cost of a wait between rounds.
 
 ## Rules that must always hold
 1. There are always exactly twenty-one pips, each on a cell of its own.
@@ -21,10 +23,12 @@
 - The glare reaches two cells in each of four straight lines, over edges too. At each beat a pip in it steps straight away, or if that's blocked to its left, or else to its right.
 - Scared pips run one at a time, so one can take or free a cell that another wants. In each line the farther pip goes first. The lines go clockwise, from the one toward sand if the dog is on snow or mint, toward mint if it's on plum or sky, and toward plum if it's on rose or sand.
 - Pips slide one cell a second. The die leans for the two seconds before each roll, and only then does the top slope.
+- In a beat that has a slide, the glare scares the pips that are in it after the slide. So one can slide out of it and not run, or slide into it and run at once.
 - After its last roll the die settles for as long as it rested between rolls, and is then judged.
 - A throw never doubles back. Its rolls and its length depend on the streak, as in the table below.
 - A promise is from 1 to 6, and is never what would land if the dog kept still. It's within the table's reach of that. A throw that lands too many pips for that is dealt only if every other would too, and then the promise is 6.
 - The die is unfolded afresh for each round, around the face that will land on top.
+- Capital letters aren't keys, and nor is text that the terminal marks as pasted.
 - The game stands still while the terminal is too small.
 - The best streak lasts until the program ends. Nothing is saved.
 
