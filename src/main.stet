@@ -5,6 +5,7 @@ import screen_io { ScreenIo }
 import terminal
 import extra/term_ui as ui
 import ./game { Game }
+import ./metronome { Metronome }
 import ./view
 
 // Herd the spots of a tumbling die, so that the promised number is on top when it lands.
@@ -12,16 +13,20 @@ data Options is cli.Cli {
   seed: u64?,  // get the same deals for the same play
 }
 
+type App { playing: Game, metronome: Metronome = Metronome.new() }
+
 // How long the program has to finish after a signal such as SIGTERM.
 const time_to_stop = 5s
 
 // Takes over the terminal, runs the view until it ends, and then puts the terminal back.
-fn run_on_screen(edit playing: Game) -> ui.Ending {
+fn run_on_screen(edit app: App) -> ui.Ending {
   (ending, received) = terminal.full_screen(time_to_stop, screen => with ScreenIo = screen.io() {
     ui.run(
-      edit playing,
+      edit app,
       ui.Options { uses_mouse: false },
-      (edit draft, edit provider) => with ui.View = edit provider { view.show(edit draft) },
+      (edit draft, edit provider) => with ui.View = edit provider {
+        view.show(edit draft.playing, edit draft.metronome)
+      },
     )
   })
 
@@ -32,8 +37,8 @@ fn run_on_screen(edit playing: Game) -> ui.Ending {
 
 fn main() -> u8 {
   options = cli.read<Options>("pips") catch e { return cli.report(e) }
-  var playing = Game.new(options.seed else Random.bytes(8).load_le64(0))
-  ending = run_on_screen(edit playing) catch e {
+  var app = App { playing: Game.new(options.seed else Random.bytes(8).load_le64(0)) }
+  ending = run_on_screen(edit app) catch e {
     return io.report(1, "pips: can't use the terminal: {e}")
   }
 

@@ -3,7 +3,7 @@ import extra/term_ui as ui
 import extra/tui { Frame, Key, Style }
 import ./board
 import ./game { Game }
-import ./metronome
+import ./metronome { Metronome }
 import ./palette
 import ./sidebar
 import ./unfolding { Arrow, panel }
@@ -22,18 +22,16 @@ table keys_for(arrow: Arrow) -> [Key; 3] {
   :left  => [:left, :char('a'), :char('h')]
 }
 
-pub fn show(edit playing: Game) {
+pub fn show(edit playing: Game, edit metronome: Metronome) {
   if ui.is_pressed(:char('q')) { ui.quit() }
   ui.with_size((columns, rows) => {
     // The game stands still while it can't be seen.
     is_visible = columns >= screen_columns and rows >= screen_rows
     if is_visible { handle_keys(edit playing) }
 
-    // A landing drops the metronome, so each round starts with a whole beat.
-    if not playing.round.throw.has_landed()
-        and metronome.is_beat_due(is_running: is_visible and playing.phase is :rolling) {
-      playing.beat()
-    }
+    // Each round starts with a whole beat.
+    if playing.round.throw.has_landed() { metronome = Metronome.new() }
+    if metronome.tick(is_running: is_visible and playing.phase is :rolling) { playing.beat() }
 
     if not is_visible {
       ui.text("Make the terminal at least {screen_columns} by {screen_rows}, or press q to quit.")

@@ -6,7 +6,7 @@ import ./sheepdog
 import ./unfolding { Square, square }
 
 // A game on a screen with no terminal.
-type Sitting { playing: Game, session: ui.Session }
+type Sitting { playing: Game, session: ui.Session, metronome: Metronome = Metronome.new() }
 
 fn Sitting.new(seed: u64 = 1) -> Sitting {
   var sitting = Sitting { playing: Game.new(seed), session: ui.Session.new((80, 24)) }
@@ -15,7 +15,9 @@ fn Sitting.new(seed: u64 = 1) -> Sitting {
 }
 
 fn Sitting.frame(edit self) -> Frame {
-  @session.render((edit provider) => with ui.View = edit provider { show(edit @playing) })
+  @session.render((edit provider) => with ui.View = edit provider {
+    show(edit @playing, edit @metronome)
+  })
 }
 
 fn Sitting.screen(edit self) -> Text { @frame().text() }
