@@ -168,12 +168,17 @@ fn Sitting.pips_shown(edit self, face: Face) -> List<(Int, Int)> {
   shown
 }
 
+// Types these keys before the first beat, hurries to a right landing and goes on to the next throw.
+fn Sitting.win_with(edit self, keys: Str) {
+  @press(keys + "\r".repeat(24))
+  expect @screen().contains("Good dog!")
+  @press(" ")
+}
+
 // Wins the first throw with these keys, and keeps still until the second has rolled once.
 fn Sitting.win_and_watch_a_roll(edit self, keys: Str) {
-  @press(keys)
-  @press("\r".repeat(24))
-  expect @screen().contains("Good dog!")
-  @press("  ")
+  @win_with(keys)
+  @press(" ")
   @wait(32)
   expect @playing.round.throw.rolls_done == 1 and @playing.round.throw.beats_rested == 0
 }
@@ -334,13 +339,32 @@ test "the README's first win works" {
 
 test "the promise is in reach even when most throws would land on a crowded face" {
   var sitting = Sitting.new(1_494_965)
-  for keys in ["aa\raa\ra\raawww", "s\rw\rw"] {
-    sitting.press(keys + "\r".repeat(24))
-    expect sitting.screen().contains("Good dog!")
-    sitting.press(" ")
-  }
+  for keys in ["aa\raa\ra\raawww", "s\rw\rw"] { sitting.win_with(keys) }
 
   sitting.press(" " + "\r".repeat(24))
   landed = sitting.playing.round
   expect (landed.flock.count_on(landed.throw.pose.top) - landed.promise).abs() == 1
+}
+
+// The lines beside the promise's picture.
+fn Sitting.promise_lines(edit self) -> List<Text> {
+  glyphs(@frame())[2..5].map(line => "{line[61..].map(glyph => "{glyph.char}").join("").trim()}")
+}
+
+test "the advice allows for a pip that will slide in" {
+  var sitting = Sitting.new(6)
+  sitting.win_with("waas")
+  expect sitting.promise_lines() == ["Promised: 4", "Now on sky: 4", "Chase 1 out"]
+}
+
+test "the advice allows for a pip that will slide out" {
+  var sitting = Sitting.new(13)
+  sitting.win_with("sssa")
+  expect sitting.promise_lines() == ["Promised: 2", "Now on sand: 2", "Herd 1 in"]
+}
+
+test "the advice is to chase out when the face has too few now, but too many would land" {
+  var sitting = Sitting.new(54)
+  for keys in ["sssa", "wwwd", "wssss", "swwaaaaa", "waaaass", "sddddd"] { sitting.win_with(keys) }
+  expect sitting.promise_lines() == ["Promised: 2", "Now on rose: 1", "Chase 1 out"]
 }
