@@ -368,3 +368,50 @@ test "the advice is to chase out when the face has too few now, but too many wou
   for keys in ["sssa", "wwwd", "wssss", "swwaaaaa", "waaaass", "sddddd"] { sitting.win_with(keys) }
   expect sitting.promise_lines() == ["Promised: 2", "Now on rose: 1", "Chase 1 out"]
 }
+
+// A key, or one beat's wait.
+table Move | keys: Str {
+  up       | "w"
+  right    | "d"
+  down     | "s"
+  left     | "a"
+  space    | " "
+  hurry    | "\r"
+  hold     | "\r\r\r\r\r\r"
+  wait     | ""
+}
+
+// From 15 on, throws get no harder.
+type Streak = Int where 0 <= it <= 15
+
+// Plays a copy of the game to its landing, and counts the pips on top.
+fn landed_by_keeping_still(take playing: Game) -> Int {
+  if playing.phase is :waiting { playing.toggle_pause() }
+  while playing.phase is :rolling { playing.beat() }
+  playing.round.flock.pips.count(cell => cell.face == playing.round.throw.pose.top)
+}
+
+test "at any moment of any throw, the advice is borne out by keeping still" (
+  seed: u32,
+  streak: Streak,
+  moves: [Move; 24],
+) {
+  set_time_limit(120s)
+  var sitting = Sitting.new(seed)
+  for _ in 0..streak {
+    sheepdog.play_round(edit sitting.playing)
+    sitting.playing.next_round()
+  }
+
+  for move in moves {
+    short = sitting.playing.round.promise - landed_by_keeping_still(sitting.playing)
+    expect sitting.promise_lines()[2] == match short.sign() {
+      0 => "Just right!"
+      1 => "Herd {short} in"
+      else => "Chase {-short} out"
+    }
+
+    expect glyphs(sitting.frame())[4][61].style.color == if short == 0 { :green } else { :red }
+    if move is :wait { sitting.wait(1) } else { sitting.press(move.keys) }
+  }
+}
