@@ -2,7 +2,6 @@
 
 ## Open questions
 - When scared pips in two lines want the same cell, which should get it? The spec doesn't say. Today it's the fixed order below, which depends on the face that the dog is on, and which nothing on the screen shows. With a dog that runs at random, the order changes where a pip goes in about one round in nine. The line that the dog faces could go first instead.
-- Should the advice under the promise look ahead? Today it counts the pips that are on the face now. So about one round in ten opens with "Just right!" though a dog that keeps still loses it, and one in eight opens with "Herd in" when too many would land, or "Chase out" when too few would. It could count what would land if the dog kept still, which would make the game easier.
 - Must every round be winnable? A deal doesn't check. A searching player that takes one step a beat won all 45,000 rounds that it tried. A deal could run such a search itself, at the cost of a wait between rounds.
 
 ## Rules that must always hold
@@ -15,6 +14,8 @@
 7. The screen shows every pip where it really is, and the dog goes the way that I press.
 8. When pips slide, each one on a slope goes one cell downhill unless the felt, the dog or a pip that stays put holds it up, on a face or over an edge alike.
 9. No pip slides more than one cell at a time, and none slides on a level top or against the felt.
+10. The advice says "Just right!" exactly when keeping still would keep the promise, and otherwise gives the right direction and number.
+11. Looking ahead changes nothing in the game.
 
 ## Other rules
 - A face is 5 by 5 cells. Each streak starts from an ordinary die, and after that the pips and the dog stay where they landed.

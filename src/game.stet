@@ -42,6 +42,11 @@ pub type Game {
   claim every method except [beat, restart] { @round.flock.pips == old @round.flock.pips }
   claim every method except [beat, next_round, restart] { @round.throw == old @round.throw }
   claim every method except [walk_dog, restart] { @round.flock.dog == old @round.flock.dog }
+  // What keeping still would land stays the same until the dog is given a step, so a forecast that
+  // was made at any moment since then comes true.
+  claim every method except [walk_dog, next_round, restart] {
+    left_alone(@round.flock, @round.throw) == left_alone(old @round.flock, old @round.throw)
+  }
   // Unless the dog moves, a round that's heading for a wrong landing stays that way. Each is dealt
   // heading for one, so a dog that keeps still never keeps a promise.
   claim every method {

@@ -108,6 +108,33 @@ fn choose_promise(edit rng: Rng, idle: Size, reach: Size) -> Promise {
   rng.choice(near) else 6
 }
 
+pub type Advice = herd_in(Size) | chase_out(Size) | just_right
+
+// How many pips would land on top if the dog kept still from now on, and what to do about that.
+pub data Forecast { count: Size, advice: Advice }
+
+pub fn Round.forecast(self) -> Forecast {
+  claim left_alone(@flock, @throw) == result.count
+  claim if @throw.has_landed() {
+    result.count == @flock.pips.count(cell => cell.face == @throw.pose.top)
+  }
+
+  // Following the advice to the letter keeps the promise, and it never asks for a change of none.
+  claim match result.advice {
+    :herd_in(more) => more > 0 and result.count + more == @promise
+    :chase_out(fewer) => fewer > 0 and result.count - fewer == @promise
+    :just_right => result.count == @promise
+  }
+
+  count = idle_count(@flock, @throw)
+  Forecast { count, advice: advise(count, @promise) }
+}
+
+fn advise(count: Size, promise: Promise) -> Advice {
+  if count < promise { return :herd_in(promise - count) }
+  if count > promise { :chase_out(count - promise) } else { :just_right }
+}
+
 // How many pips would land on top if the dog kept still.
 fn idle_count(start: Flock, take throw: Throw) -> Size {
   claim left_alone(start, old throw) == result

@@ -2,7 +2,7 @@
 import extra/tui { Frame, Style }
 import ./palette
 import ./pose { Compass }
-import ./round { Promise, Round }
+import ./round { Advice, Promise, Round }
 import ./throw { Throw }
 import ./unfolding { Arrow, Square }
 
@@ -37,20 +37,19 @@ fn draw_promise(edit frame: Frame, row: Int, current: Round) {
     frame.put(0, row + at, " {line} ", Style { color: palette.ink, background: palette.tint(pen) })
   }
 
-  count = current.flock.count_on(pen)
+  forecast = current.forecast()
   frame.put(9, row, "Promised: {current.promise}", palette.gold)
-  frame.put(9, row + 1, "Now on {pen.name}: {count}", Style {})
-  frame.put(
-    9,
-    row + 2,
-    advice(count, current.promise),
-    if count == current.promise { palette.good } else { palette.bad },
-  )
+  frame.put(9, row + 1, "Now on {pen.name}: {current.flock.count_on(pen)}", Style {})
+  (words, style) = wording(forecast.advice)
+  frame.put(9, row + 2, words, style)
 }
 
-fn advice(count: Size, promise: Promise) -> Text {
-  if count < promise { return "Herd {promise - count} in" }
-  if count > promise { "Chase {count - promise} out" } else { "Just right!" }
+fn wording(advice: Advice) -> (Text, Style) {
+  match advice {
+    :herd_in(more) => ("Herd {more} in", palette.bad)
+    :chase_out(fewer) => ("Chase {fewer} out", palette.bad)
+    :just_right => ("Just right!", palette.good)
+  }
 }
 
 table arrow_for(way: Compass) -> Arrow {

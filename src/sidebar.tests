@@ -11,7 +11,7 @@ fn sample(beats: Int) -> Text {
 
 test "the promise is set against the face that will land on top" {
   expect sample(0).contains(each("Promised: 6", "Now on sand: 4", "Herd 2 in"))
-  expect advice(5, 2) == "Chase 3 out" and advice(2, 2) == "Just right!"
+  expect wording(:chase_out(3)).0 == "Chase 3 out" and wording(:just_right).0 == "Just right!"
 }
 
 test "each promise's picture has that many pips" (number: Promise) {
@@ -97,8 +97,8 @@ test "the time bar fills evenly, and reaches each arrow as that roll comes" {
   ]
 }
 
-test "the advice is green only when the count is right" (promise: Promise) {
-  // Four pips start on sand, which this throw lands on top.
+test "the advice is green only when keeping still would keep the promise" (promise: Promise) {
+  // Four pips start on sand, which this throw lands on top, and four are there at the end.
   current = Round { flock: Flock.new(), throw: Throw.new(upright, [:east, :north], 20), promise }
   expect glyphs(draw(current))[3][9].style.color == if promise == 4 { :green } else { :red }
 }
