@@ -14,8 +14,9 @@
 7. The screen shows every pip where it really is, and the dog goes the way that I press.
 8. When pips slide, each one on a slope goes one cell downhill unless the felt, the dog or a pip that stays put holds it up, on a face or over an edge alike.
 9. No pip slides more than one cell at a time, and none slides on a level top or against the felt.
-10. The advice says "Just right!" exactly when keeping still would keep the promise, and otherwise gives the right direction and number.
-11. Looking ahead changes nothing in the game.
+10. If I keep still from any moment on, exactly the forecast that I was shown lands on top.
+11. The advice says "Just right!" exactly when keeping still would keep the promise, and otherwise gives the right direction and number.
+12. Looking ahead changes nothing in the game.
 
 ## Other rules
 - A face is 5 by 5 cells. Each streak starts from an ordinary die, and after that the pips and the dog stay where they landed.

@@ -16,12 +16,18 @@ For a first win with that seed, press right, up and up, about half a second apar
 | `q` | Quit. |
 
 ## How to play
-The die is unfolded into a cross. The face in the gold frame is the one that will land on top. Beside it are the promise, the time that's left and the die's path along the table.
+The die is unfolded into a cross. The face in the gold frame is the one that will land on top. Beside it are the promise, the forecast, the time that's left and the die's path along the table.
 
 - You're the `@>`. Your glare is yellow, and marked with `:`. A pip `●` in it runs straight away from you, so get behind it.
 - The small arrows point downhill. Pips slide down the sides, and the face marked TOP spills some as the die tips, so a count that's right now may not stay right.
 - On the face marked FELT, pips `○` are pinned until the next roll.
 - A dashed edge is one that was cut to unfold the die. It has the tint of the face that it leads to, and your glare shows where you'll come out.
+
+Under the promise are two numbers:
+- `Now on sky: 4` counts the pips that are on the gold-framed face at this moment.
+- `If you stay: 5` is the forecast: how many will land on top if you keep still from now on, after every slide, roll and scare that's still to come. It's the one to match to the promise. Only your steps change it, and after the landing it's the number that landed.
+
+The advice below them compares the forecast with the promise: `Herd 1 in` if it's one short, and `Chase 1 out` if it's one over. When it's a green `Just right!`, keep still, or hold Enter, and you'll win the throw.
 
 ## What's proved
 The pips and the dog:

@@ -1,4 +1,5 @@
-// Draws what's coming: the promise, the time that's left and the die's path along the table.
+// Draws what's coming: the promise, the forecast, the time that's left and the die's path along the
+// table.
 import extra/tui { Frame, Style }
 import ./palette
 import ./pose { Compass }
@@ -17,8 +18,8 @@ const tile_rows = 2
 pub fn draw(current: Round) -> Frame {
   var frame = Frame.new((columns, rows))
   draw_promise(edit frame, 1, current)
-  draw_time(edit frame, 5, current.throw)
-  frame.put_frame(0, 8, draw_table(current.throw))
+  draw_time(edit frame, 6, current.throw)
+  frame.put_frame(0, 9, draw_table(current.throw))
   frame
 }
 
@@ -40,8 +41,9 @@ fn draw_promise(edit frame: Frame, row: Int, current: Round) {
   forecast = current.forecast()
   frame.put(9, row, "Promised: {current.promise}", palette.gold)
   frame.put(9, row + 1, "Now on {pen.name}: {current.flock.count_on(pen)}", Style {})
+  frame.put(9, row + 2, "If you stay: {forecast.count}", Style {})
   (words, style) = wording(forecast.advice)
-  frame.put(9, row + 2, words, style)
+  frame.put(9, row + 3, words, style)
 }
 
 fn wording(advice: Advice) -> (Text, Style) {

@@ -10,7 +10,7 @@ fn sample(beats: Int) -> Text {
 }
 
 test "the promise is set against the face that will land on top" {
-  expect sample(0).contains(each("Promised: 6", "Now on sand: 4", "Herd 2 in"))
+  expect sample(0).contains(each("Promised: 6", "Now on sand: 4", "If you stay: 4", "Herd 2 in"))
   expect wording(:chase_out(3)).0 == "Chase 3 out" and wording(:just_right).0 == "Just right!"
 }
 
@@ -19,7 +19,7 @@ test "each promise's picture has that many pips" (number: Promise) {
 }
 
 test "the path runs east and then north, and marks where the die is" {
-  path = sample(20).lines()[11..15].map(line => "{line.trim_end()}")
+  path = sample(20).lines()[12..16].map(line => "{line.trim_end()}")
   expect path
     == ["              sand", "               ★", "         snow mint", "          →  [ ↑ ]"]
 }
@@ -88,7 +88,7 @@ test "from the marked tile on, the die rolls just as the path shows" (seed: u32,
 }
 
 test "the time bar fills evenly, and reaches each arrow as that roll comes" {
-  expect [0, 10, 20, 40, 60].map(beats => "{sample(beats).lines()[6]}") == [
+  expect [0, 10, 20, 40, 60].map(beats => "{sample(beats).lines()[7]}") == [
     "─────────→────────↑────────",
     "━━━━─────→────────↑────────",
     "━━━━━━━━━→────────↑────────",
@@ -100,5 +100,12 @@ test "the time bar fills evenly, and reaches each arrow as that roll comes" {
 test "the advice is green only when keeping still would keep the promise" (promise: Promise) {
   // Four pips start on sand, which this throw lands on top, and four are there at the end.
   current = Round { flock: Flock.new(), throw: Throw.new(upright, [:east, :north], 20), promise }
-  expect glyphs(draw(current))[3][9].style.color == if promise == 4 { :green } else { :red }
+  expect glyphs(draw(current))[4][9].style.color == if promise == 4 { :green } else { :red }
+}
+
+test "a forecast of two digits fits, and so does its advice" {
+  // Rocking the die to and fro bunches the pips up, as a long streak can.
+  throw = Throw.new(upright, [:east, :west, :north, :north], 20)
+  shown = draw(Round { flock: Flock.new(), throw, promise: 1 }).text()
+  expect shown.contains("If you stay: 11\n") and shown.contains("Chase 10 out\n")
 }

@@ -1,4 +1,5 @@
 import random
+import extra/tui { Color }
 import ./cube { Course, Face, neighbors }
 import ./reading { glyphs, way_on_screen }
 import ./round { Round }
@@ -348,25 +349,55 @@ test "the promise is in reach even when most throws would land on a crowded face
 
 // The lines beside the promise's picture.
 fn Sitting.promise_lines(edit self) -> List<Text> {
-  glyphs(@frame())[2..5].map(line => "{line[61..].map(glyph => "{glyph.char}").join("").trim()}")
+  glyphs(@frame())[2..6].map(line => "{line[61..].map(glyph => "{glyph.char}").join("").trim()}")
+}
+
+fn Sitting.advice_color(edit self) -> Color? { glyphs(@frame())[5][61].style.color }
+
+// Waits for the landing, and expects this forecast after every beat.
+fn Sitting.keep_still(edit self, forecast: Int) {
+  while @playing.phase is :rolling {
+    @wait(1)
+    expect @promise_lines()[2] == "If you stay: {forecast}"
+  }
 }
 
 test "the advice allows for a pip that will slide in" {
   var sitting = Sitting.new(6)
   sitting.win_with("waas")
-  expect sitting.promise_lines() == ["Promised: 4", "Now on sky: 4", "Chase 1 out"]
+  expect sitting.promise_lines()
+    == ["Promised: 4", "Now on sky: 4", "If you stay: 5", "Chase 1 out"]
+  sitting.press(" ")
+  sitting.keep_still(forecast: 5)
+  expect sitting.screen().contains("5 on top, not 4.")
 }
 
 test "the advice allows for a pip that will slide out" {
   var sitting = Sitting.new(13)
   sitting.win_with("sssa")
-  expect sitting.promise_lines() == ["Promised: 2", "Now on sand: 2", "Herd 1 in"]
+  expect sitting.promise_lines() == ["Promised: 2", "Now on sand: 2", "If you stay: 1", "Herd 1 in"]
 }
 
 test "the advice is to chase out when the face has too few now, but too many would land" {
   var sitting = Sitting.new(54)
   for keys in ["sssa", "wwwd", "wssss", "swwaaaaa", "waaaass", "sddddd"] { sitting.win_with(keys) }
-  expect sitting.promise_lines() == ["Promised: 2", "Now on rose: 1", "Chase 1 out"]
+  expect sitting.promise_lines()
+    == ["Promised: 2", "Now on rose: 1", "If you stay: 3", "Chase 1 out"]
+}
+
+test "the forecast follows each step before any pip has moved, and holds through the landing" {
+  var sitting = Sitting.new(5)
+  opening = sitting.promise_lines()
+  expect opening == ["Promised: 4", "Now on sky: 3", "If you stay: 3", "Herd 1 in"]
+  sitting.press("waa")
+  expect sitting.promise_lines() == opening
+  sitting.press("w ")
+  expect sitting.promise_lines()
+    == ["Promised: 4", "Now on sky: 3", "If you stay: 4", "Just right!"]
+  expect sitting.advice_color() == :green and sitting.playing.phase is :waiting
+  sitting.press(" ")
+  sitting.keep_still(forecast: 4)
+  expect sitting.screen().contains("4 on top, as promised.")
 }
 
 // A key, or one beat's wait.
@@ -391,7 +422,7 @@ fn landed_by_keeping_still(take playing: Game) -> Int {
   playing.round.flock.pips.count(cell => cell.face == playing.round.throw.pose.top)
 }
 
-test "at any moment of any throw, the advice is borne out by keeping still" (
+test "at any moment of any throw, keeping still bears out the forecast and the advice" (
   seed: u32,
   streak: Streak,
   moves: [Move; 24],
@@ -404,14 +435,18 @@ test "at any moment of any throw, the advice is borne out by keeping still" (
   }
 
   for move in moves {
-    short = sitting.playing.round.promise - landed_by_keeping_still(sitting.playing)
-    expect sitting.promise_lines()[2] == match short.sign() {
+    before = sitting.playing
+    landed = landed_by_keeping_still(before)
+    short = before.round.promise - landed
+    expect sitting.promise_lines()[2] == "If you stay: {landed}"
+    expect sitting.promise_lines()[3] == match short.sign() {
       0 => "Just right!"
       1 => "Herd {short} in"
       else => "Chase {-short} out"
     }
 
-    expect glyphs(sitting.frame())[4][61].style.color == if short == 0 { :green } else { :red }
+    expect sitting.advice_color() == if short == 0 { :green } else { :red }
+    expect sitting.playing.round == before.round  // Looking ahead changed nothing.
     if move is :wait { sitting.wait(1) } else { sitting.press(move.keys) }
   }
 }
