@@ -4,7 +4,7 @@ import random { Rng }
 import ./cube { Course, Face }
 import ./flock { Flock, dog_after_step, felt_holds }
 import ./pose { Pose, upright }
-import ./round { Round, has_had_a_beat, is_fair, left_alone }
+import ./round { Forecast, Round, has_had_a_beat, is_fair, is_true_of, left_alone }
 import ./throw { is_fresh, is_one_beat_on }
 
 // A round waits until the player is ready, and again while it's paused. When it lands, its promise
@@ -13,6 +13,7 @@ pub type Phase = waiting | rolling | kept | broken
 
 pub type Game {
   pub readonly round: Round,
+  pub readonly forecast: Forecast,  // Looking ahead at each draw would slow the keys.
   pub readonly phase: Phase = :waiting,
   pub readonly streak: Size = 0,
   pub readonly best: Size = 0,
@@ -42,11 +43,10 @@ pub type Game {
   claim every method except [beat, restart] { @round.flock.pips == old @round.flock.pips }
   claim every method except [beat, next_round, restart] { @round.throw == old @round.throw }
   claim every method except [walk_dog, restart] { @round.flock.dog == old @round.flock.dog }
-  // What keeping still would land stays the same until the dog is given a step, so a forecast that
-  // was made at any moment since then comes true.
-  claim every method except [walk_dog, next_round, restart] {
-    left_alone(@round.flock, @round.throw) == left_alone(old @round.flock, old @round.throw)
-  }
+  // The forecast is never stale. In a round only a step changes it, and in the end it comes true.
+  claim is_true_of(@forecast, @round)
+  claim every method except [walk_dog, next_round, restart] { @forecast == old @forecast }
+  claim if @round.throw.has_landed() { pips_on_top(@round) == @forecast.count }
   // Unless the dog moves, a round that's heading for a wrong landing stays that way. Each is dealt
   // heading for one, so a dog that keeps still never keeps a promise.
   claim every method {
@@ -81,7 +81,7 @@ pub fn Game.new(seed: u64) -> Game {
 
   var rng = random.new(seed)
   first = round.deal(edit rng, Flock.new(), upright, 0)
-  Game { round: first, rng }
+  Game { round: first, forecast: first.forecast(), rng }
 }
 
 // A step also sets a waiting die rolling.
@@ -98,6 +98,7 @@ pub fn Game.walk_dog(edit self, toward: Face) {
   if @round.throw.has_landed() { return }
   @phase = :rolling
   @round.flock.walk_dog(toward)
+  @forecast = @round.forecast()
 }
 
 pub fn Game.toggle_pause(edit self) {
@@ -141,6 +142,7 @@ pub fn Game.next_round(edit self) {
   claim is_new_round(self, old @round.flock, old @round.throw.pose)
 
   @round = round.deal(edit @rng, @round.flock, @round.throw.pose, @streak)
+  @forecast = @round.forecast()
   @phase = :waiting
 }
 
@@ -151,6 +153,7 @@ pub fn Game.restart(edit self) {
   claim is_new_streak(self) and @best == old @best
 
   @round = round.deal(edit @rng, Flock.new(), upright, 0)
+  @forecast = @round.forecast()
   @phase = :waiting
   @streak = 0
 }

@@ -113,18 +113,18 @@ pub type Advice = herd_in(Size) | chase_out(Size) | just_right
 // How many pips would land on top if the dog kept still from now on, and what to do about that.
 pub data Forecast { count: Size, advice: Advice }
 
-pub fn Round.forecast(self) -> Forecast {
-  claim left_alone(@flock, @throw) == result.count
-  claim if @throw.has_landed() {
-    result.count == @flock.pips.count(cell => cell.face == @throw.pose.top)
+// The count is what keeping still would land, and following the advice to the letter would keep the
+// promise.
+pub spec fn is_true_of(forecast: Forecast, round: Round) -> Bool {
+  left_alone(round.flock, round.throw) == forecast.count and match forecast.advice {
+    :herd_in(more) => more > 0 and forecast.count + more == round.promise
+    :chase_out(fewer) => fewer > 0 and forecast.count - fewer == round.promise
+    :just_right => forecast.count == round.promise
   }
+}
 
-  // Following the advice to the letter keeps the promise, and it never asks for a change of none.
-  claim match result.advice {
-    :herd_in(more) => more > 0 and result.count + more == @promise
-    :chase_out(fewer) => fewer > 0 and result.count - fewer == @promise
-    :just_right => result.count == @promise
-  }
+pub fn Round.forecast(self) -> Forecast {
+  claim is_true_of(result, self)
 
   count = idle_count(@flock, @throw)
   Forecast { count, advice: advise(count, @promise) }

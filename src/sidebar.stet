@@ -3,7 +3,7 @@
 import extra/tui { Frame, Style }
 import ./palette
 import ./pose { Compass }
-import ./round { Advice, Promise, Round }
+import ./round { Advice, Forecast, Promise, Round }
 import ./throw { Throw }
 import ./unfolding { Arrow, Square }
 
@@ -15,9 +15,9 @@ const table_rows = 10
 const tile_columns = 5
 const tile_rows = 2
 
-pub fn draw(current: Round) -> Frame {
+pub fn draw(current: Round, forecast: Forecast) -> Frame {
   var frame = Frame.new((columns, rows))
-  draw_promise(edit frame, 1, current)
+  draw_promise(edit frame, 1, current, forecast)
   draw_time(edit frame, 6, current.throw)
   frame.put_frame(0, 9, draw_table(current.throw))
   frame
@@ -32,13 +32,12 @@ table face_picture(number: Promise) -> [Str; 3] {
   6 => ["●   ●", "●   ●", "●   ●"]
 }
 
-fn draw_promise(edit frame: Frame, row: Int, current: Round) {
+fn draw_promise(edit frame: Frame, row: Int, current: Round, forecast: Forecast) {
   pen = current.throw.landing().top
   for at, line in face_picture(current.promise) {
     frame.put(0, row + at, " {line} ", Style { color: palette.ink, background: palette.tint(pen) })
   }
 
-  forecast = current.forecast()
   frame.put(9, row, "Promised: {current.promise}", palette.gold)
   frame.put(9, row + 1, "Now on {pen.name}: {current.flock.count_on(pen)}", Style {})
   frame.put(9, row + 2, "If you stay: {forecast.count}", Style {})

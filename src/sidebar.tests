@@ -3,10 +3,12 @@ import ./flock { Flock }
 import ./pose { Pose, upright }
 import ./reading { glyphs, round_in_play }
 
+fn drawn(current: Round) -> Frame { draw(current, current.forecast()) }
+
 fn sample(beats: Int) -> Text {
   var throw = Throw.new(upright, [:east, :north], 20)
   for _ in 0..beats { throw.beat() }
-  draw(Round { flock: Flock.new(), throw, promise: 6 }).text()
+  drawn(Round { flock: Flock.new(), throw, promise: 6 }).text()
 }
 
 test "the promise is set against the face that will land on top" {
@@ -36,7 +38,7 @@ test "at any moment, it gives the promise, the face that will really land, and t
   pose: Pose,
 ) {
   var current = round_in_play(seed, pose)
-  shown = draw(current).text()
+  shown = drawn(current).text()
   expect shown.contains("Promised: {current.promise}") and shown.count("●") == current.promise
 
   before = current.throw.pose
@@ -61,7 +63,7 @@ test "every throw fits on the table" (seed: u32, streak: u8) {
 
 test "from the marked tile on, the die rolls just as the path shows" (seed: u32, pose: Pose) {
   var current = round_in_play(seed, pose)
-  picture = glyphs(draw(current))
+  picture = glyphs(drawn(current))
   var row =
     picture.find_where(line => line.any(glyph => glyph.char == '[')) else panic("no tile is marked")
   var column = picture[row].find_where(glyph => glyph.char == '[') else panic("no tile is marked")
@@ -100,12 +102,12 @@ test "the time bar fills evenly, and reaches each arrow as that roll comes" {
 test "the advice is green only when keeping still would keep the promise" (promise: Promise) {
   // Four pips start on sand, which this throw lands on top, and four are there at the end.
   current = Round { flock: Flock.new(), throw: Throw.new(upright, [:east, :north], 20), promise }
-  expect glyphs(draw(current))[4][9].style.color == if promise == 4 { :green } else { :red }
+  expect glyphs(drawn(current))[4][9].style.color == if promise == 4 { :green } else { :red }
 }
 
 test "a forecast of two digits fits, and so does its advice" {
   // Rocking the die to and fro bunches the pips up, as a long streak can.
   throw = Throw.new(upright, [:east, :west, :north, :north], 20)
-  shown = draw(Round { flock: Flock.new(), throw, promise: 1 }).text()
+  shown = drawn(Round { flock: Flock.new(), throw, promise: 1 }).text()
   expect shown.contains("If you stay: 11\n") and shown.contains("Chase 10 out\n")
 }

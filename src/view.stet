@@ -68,7 +68,7 @@ fn handle_keys(edit playing: Game) {
 fn draw(playing: Game) -> Frame {
   var frame = Frame.new((screen_columns, screen_rows))
   frame.put_frame(0, 1, board.draw(playing.round))
-  frame.put_frame(sidebar_column, 1, sidebar.draw(playing.round))
+  frame.put_frame(sidebar_column, 1, sidebar.draw(playing.round, playing.forecast))
   frame.put(2, 0, "PIPS ON THE MOVE", palette.gold)
   frame.put(sidebar_column, 0, "Streak {playing.streak}   Best {playing.best}", Style {
     bold: true,

@@ -322,7 +322,8 @@ test "the board and the sidebar reach the screen whole and in color" {
   sitting.press("dd\r\r")
   screen = glyphs(sitting.frame())
   current = sitting.playing.round
-  for (column, part) in [(left, board.draw(current)), (left + 52, sidebar.draw(current))] {
+  side = sidebar.draw(current, current.forecast())
+  for (column, part) in [(left, board.draw(current)), (left + 52, side)] {
     for row, line in glyphs(part) { expect screen[top + row][column..column + line.size] == line }
   }
 }
@@ -446,7 +447,7 @@ test "at any moment of any throw, keeping still bears out the forecast and the a
     }
 
     expect sitting.advice_color() == if short == 0 { :green } else { :red }
-    expect sitting.playing.round == before.round  // Looking ahead changed nothing.
+    expect sitting.playing.round == before.round  // Drawing them changed nothing.
     if move is :wait { sitting.wait(1) } else { sitting.press(move.keys) }
   }
 }
