@@ -20,6 +20,13 @@ test "q quits, and the terminal is put back" {
   expect Stdout.out.contains("PIPS")
 }
 
+test "Q quits too" {
+  run_as_written()
+  Stdin.after(1s, "Q")
+  Stdin.after(2s, "\x03")  // If the Q is ignored, this ends the program with another status.
+  expect main() == 0
+}
+
 test "Ctrl-C isn't a success" {
   run_as_written()
   Stdin.after(1s, "\x03")

@@ -451,3 +451,10 @@ test "at any moment of any throw, keeping still bears out the forecast and the a
     if move is :wait { sitting.wait(1) } else { sitting.press(move.keys) }
   }
 }
+
+test "Caps Lock doesn't stop the dog" {
+  var small = Sitting.new(5), capital = Sitting.new(5)
+  small.press("waaw")
+  capital.press(each("WAAW", "KHHK"))
+  expect capital.screen() == small.screen()
+}
