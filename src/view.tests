@@ -458,3 +458,25 @@ test "Caps Lock doesn't stop the dog" {
   capital.press(each("WAAW", "KHHK"))
   expect capital.screen() == small.screen()
 }
+
+test "any capital letter does just what its small one does, and a pasted letter does nothing" {
+  letter = each("abcdefghijklmnopqrstuvwxyz".char_list())
+  (small, capital) = ("{letter}", "{letter.upper_ascii()}")
+
+  // The throw is yet to start, rolling, paused, over or out of sight.
+  (lead_in, columns) =
+    each(("", 80), ("d\r", 80), ("d\r ", 80), (" " + "\r".repeat(24), 80), (" ", 79))
+  expect outcome(lead_in, columns, capital) == outcome(lead_in, columns, small)
+  expect outcome(lead_in, columns, "\x1b[200~{small}{capital}\x1b[201~")
+    == outcome(lead_in, columns, "")
+}
+
+// Whether the player has quit, and how the game stands, after `keys` on a screen of this width.
+fn outcome(lead_in: Str, columns: Int, keys: Str) -> (Bool, game.Phase, Round) {
+  var sitting = Sitting.new()
+  sitting.press(lead_in)
+  sitting.session.resize((columns, 24))
+  _ = sitting.frame()
+  sitting.press(keys)
+  (sitting.session.has_quit(), sitting.playing.phase, sitting.playing.round)
+}
