@@ -30,7 +30,7 @@
 - A throw never doubles back. Its rolls and its length depend on the streak, as in the table below.
 - A promise is from 1 to 6, and is never what would land if the dog kept still. It's within the table's reach of that. A throw that lands too many pips for that is dealt only if every other would too, and then the promise is 6.
 - The die is unfolded afresh for each round, around the face that will land on top.
-- Capital letters aren't keys, and nor is text that the terminal marks as pasted.
+- Text that the terminal marks as pasted is ignored.
 - The game stands still while the terminal is too small.
 - The best streak lasts until the program ends. Nothing is saved.
 

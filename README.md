@@ -15,6 +15,8 @@ For a first win with that seed, press right, up and up, about half a second apar
 | Space | Pause, or go on to the next throw. |
 | `q` | Quit. |
 
+A capital letter does just what its small one does, so Caps Lock makes no difference.
+
 ## How to play
 The die is unfolded into a cross. The face in the gold frame is the one that will land on top. Beside it are the promise, the forecast, the time that's left and the die's path along the table.
 

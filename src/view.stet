@@ -22,8 +22,13 @@ table keys_for(arrow: Arrow) -> [Key; 3] {
   :left  => [:left, :char('a'), :char('h')]
 }
 
+// A letter counts in either case, since Caps Lock may be on.
+fn is_typed(key: Key) -> Bool {
+  ui.is_pressed(key) or (key is :char(letter) and ui.is_pressed(:char(letter.upper_ascii())))
+}
+
 pub fn show(edit playing: Game, edit metronome: Metronome) {
-  if ui.is_pressed(:char('q')) { ui.quit() }
+  if is_typed(:char('q')) { ui.quit() }
   ui.with_size((columns, rows) => {
     // The game stands still while it can't be seen.
     is_visible = columns >= screen_columns and rows >= screen_rows
@@ -46,7 +51,7 @@ pub fn show(edit playing: Game, edit metronome: Metronome) {
 
 fn handle_keys(edit playing: Game) {
   for arrow in Arrow.all {
-    if keys_for(arrow).any(key => ui.is_pressed(key)) {
+    if keys_for(arrow).any(is_typed) {
       home = panel(playing.round.throw.landing(), playing.round.flock.dog.cell.face)
       playing.walk_dog(home.toward(arrow))
     }
