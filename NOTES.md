@@ -1,8 +1,7 @@
 # Notes
 
 ## Open questions
-- When scared pips in two lines want the same cell, which should get it? The spec doesn't say. Today it's the fixed order below, which depends on the face that the dog is on, and which nothing on the screen shows. With a dog that runs at random, the order changes where a pip goes in about one round in nine. The line that the dog faces could go first instead.
-- Must every round be winnable? A deal doesn't check. A searching player that takes one step a beat won all 45,000 rounds that it tried. A deal could run such a search itself, at the cost of a wait between rounds.
+None.
 
 ## Rules that must always hold
 1. There are always exactly twenty-one pips, each on a cell of its own.
@@ -29,6 +28,7 @@
 - After its last roll the die settles for as long as it rested between rolls, and is then judged.
 - A throw never doubles back. Its rolls and its length depend on the streak, as in the table below.
 - A promise is from 1 to 6, and is never what would land if the dog kept still. It's within the table's reach of that. A throw that lands too many pips for that is dealt only if every other would too, and then the promise is 6.
+- A deal doesn't check that its round can be won.
 - The die is unfolded afresh for each round, around the face that will land on top.
 - Text that the terminal marks as pasted is ignored.
 - The game stands still while the terminal is too small.
