@@ -50,12 +50,17 @@ Deals and verdicts:
 - A dog that keeps still never keeps a promise, wherever it and the pips are. The promise is within the table's reach of what would then land, unless every throw that could be dealt lands too many pips for that, and then it's 6.
 - A landing is right exactly when the pips then on top number what was promised. The streak grows by one for each, and for nothing else. Only a wrong landing ends it, and it can't go on after one. The best is the longest streak so far.
 
+The forecast and the advice:
+- If the dog keeps still from any moment on, exactly the forecast lands on top. During a throw only a step can change it, and after the landing it's the number that landed.
+- The advice is that all is right exactly when keeping still would keep the promise. Otherwise it's to herd in as many as would be missing, or to chase out as many as would be over.
+- Looking ahead moves neither the pips, the dog nor the die.
+
 The unfolding gives each cell its own square and mirrors no face, and cells that it puts side by side really adjoin.
 
 ## What's only tested
 The proofs stop at the game's state and the unfolding's grid. They count beats and steps, and know nothing of the terminal.
-- That each key sends the dog that way on the screen, what Space, Enter and `q` do, and that a beat comes for each quarter of a second of rolling, however pauses or a terminal that's too small break it up.
-- All of the drawing: the pips and the dog, the colors of the glare, the faces and the cut edges, that the glare shows with few colors or none, the downhill arrows, the faces' names, the promise and the verdict, the time bar, and that the path which is drawn is the one that the die takes.
+- That each key sends the dog that way on the screen, what Space, Enter and `q` do, that capitals do the same as small letters and pasted text does nothing, and that a beat comes for each quarter of a second of rolling, however pauses or a terminal that's too small break it up.
+- All of the drawing: the pips and the dog, the colors of the glare, the faces and the cut edges, that the glare shows with few colors or none, the downhill arrows, the faces' names, the promise and the verdict, that the game's forecast and advice reach the screen in the right words and color, the time bar, and that the path which is drawn is the one that the die takes.
 - That the pips start as on an ordinary die, that every allowed throw gets dealt, and that games differ unless they have a seed.
 - That the pips never bunch up so much that every throw lands too many.
 - That a searching player can keep a streak of eighteen on three seeds. Nothing shows that every round can be won.
