@@ -16,6 +16,9 @@ None.
 10. If I keep still from any moment on, exactly the forecast that I was shown lands on top.
 11. The advice says "Just right!" exactly when keeping still would keep the promise, and otherwise gives the right direction and number.
 12. Looking ahead changes nothing in the game.
+13. If I keep still, exactly the `At the roll` number is judged, so I never meet a call without moving after it's made.
+14. My score is exactly what this streak's kept throws earned, each counted once, and no call ever decides a landing.
+15. My saved record never goes down, and holds only a streak and a score that I really reached.
 
 ## Other rules
 - A face is 5 by 5 cells. Each streak starts from an ordinary die, and after that the pips and the dog stay where they landed.
@@ -32,7 +35,15 @@ None.
 - The die is unfolded afresh for each round, around the face that will land on top.
 - Text that the terminal marks as pasted is ignored.
 - The game stands still while the terminal is too small.
-- The best streak lasts until the program ends. Nothing is saved.
+- A throw's first call is made at the deal, and each later one right after the roll that begins its stop. It then stays fixed.
+- A call is one more than would be on its face at the roll if the dog kept still, if that's 2 or less. Otherwise it's one less, even if that's over 6. Nothing checks that it can be met.
+- A call is judged in its stop's last beat, after the pips slide and flee.
+- `Rolls in` counts to the next roll. It and `Lands in` are rounded up.
+- The screen fits 80 by 23 up to a streak of 999 and a score of 999999.
+- `Best` and `High` are read only at the start, so a game doesn't show what another has saved since. They're saved as soon as either grows, and a save keeps the higher of each number.
+- A missing record means 0 and 0. An empty file isn't understood, and a missing folder isn't made.
+- Being killed during a save leaves the old record or the new one.
+- `Record not saved` shows from the start if the record can't be read or understood, or there's no home folder for it, and otherwise from the first save that fails. Each time that `Best` or `High` grows the game tries again, and a save that works takes the notice away.
 
 | Streak | Rolls | Seconds | Reach |
 |-|-|-|-|
