@@ -55,7 +55,7 @@ pub spec fn left_alone(flock: Flock, throw: Throw) -> Int? {
 }
 
 // A claim can't call a function that edits its arguments.
-fn after_beat(take flock: Flock, take throw: Throw) -> (Flock, Throw)? {
+pub fn after_beat(take flock: Flock, take throw: Throw) -> (Flock, Throw)? {
   require not throw.has_landed()
 
   beat(edit flock, edit throw)

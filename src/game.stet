@@ -1,6 +1,7 @@
-// A sitting: rounds one after another, their verdicts and the streak. It knows nothing about the
-// screen or the clock.
+// A sitting: rounds one after another, their calls and verdicts, and the streak. It knows nothing
+// about the screen or the clock.
 import random { Rng }
+import ./call { Call, Outcome, is_current, is_newly_made }
 import ./cube { Course, Face }
 import ./flock { Flock, dog_after_step, felt_holds }
 import ./pose { Pose, upright }
@@ -14,6 +15,8 @@ pub type Phase = waiting | rolling | kept | broken
 pub type Game {
   pub readonly round: Round,
   pub readonly forecast: Forecast,  // Looking ahead at each draw would slow the keys.
+  pub readonly call: Call?,
+  pub readonly outcomes: List<Outcome> = [],  // One for each stop that this throw has left.
   pub readonly phase: Phase = :waiting,
   pub readonly streak: Size = 0,
   pub readonly best: Size = 0,
@@ -55,6 +58,22 @@ pub type Game {
     }
   }
   claim every method { @best == max(old @best, @streak) }
+  // The call is never stale, and each roll judges one.
+  claim is_current(@call, @round) and @outcomes.size == @round.throw.rolls_done
+  claim every method except [beat, next_round, restart] {
+    @call?.wanted == (old @call)?.wanted and @outcomes == old @outcomes
+  }
+  // Unless the dog moves, a call that's heading for a miss stays that way, and is missed. Each is
+  // made heading for one, so a dog that keeps still never meets a call.
+  claim every method {
+    if @round.flock.dog == old @round.flock.dog and not is_on_course(old @call) {
+      not is_on_course(@call) and calls_met(@outcomes) <= calls_met(old @outcomes)
+    }
+  }
+
+spec fn is_on_course(open: Call?) -> Bool { open is some(made) and made.at_roll == made.wanted }
+
+spec fn calls_met(outcomes: [Outcome]) -> Int { outcomes.count(outcome => outcome is :met) }
 
 spec fn pips_on_top(current: Round) -> Int {
   current.flock.pips.count(cell => cell.face == current.throw.pose.top)
@@ -70,6 +89,7 @@ spec fn is_new_round(game: Game, flock: Flock, pose: Pose) -> Bool {
     and is_fresh(game.round.throw, pose)
     and is_fair(game.round, game.streak)
     and needs_herding(game.round)
+    and is_newly_made(game.call)
 }
 
 spec fn is_new_streak(game: Game) -> Bool {
@@ -81,7 +101,7 @@ pub fn Game.new(seed: u64) -> Game {
 
   var rng = random.new(seed)
   first = round.deal(edit rng, Flock.new(), upright, 0)
-  Game { round: first, forecast: first.forecast(), rng }
+  Game { round: first, forecast: first.forecast(), call: call.make(first), rng }
 }
 
 // A step also sets a waiting die rolling.
@@ -99,6 +119,9 @@ pub fn Game.walk_dog(edit self, toward: Face) {
   @phase = :rolling
   @round.flock.walk_dog(toward)
   @forecast = @round.forecast()
+  if edit @call is some(open) {
+    open.at_roll = call.count_at_roll(@round.flock, @round.throw)
+  }
 }
 
 pub fn Game.toggle_pause(edit self) {
@@ -112,7 +135,7 @@ pub fn Game.toggle_pause(edit self) {
   }
 }
 
-// Lets one beat of time pass, and judges the landing if it comes.
+// Lets one beat of time pass, and judges the call or the landing if its time has come.
 pub fn Game.beat(edit self) {
   claim if old @phase is :rolling {
     has_had_a_beat(old @round.flock, @round.flock, old @round.throw)
@@ -122,8 +145,26 @@ pub fn Game.beat(edit self) {
     @round == old @round and @phase == old @phase
   }
 
+  // A roll judges the call by the pips that are then on its face, which are as many as was
+  // foreseen.
+  claim if @round.throw.rolls_done == old @round.throw.rolls_done {
+    @call == old @call and @outcomes == old @outcomes
+  } else {
+    count = @round.flock.pips.count(cell => cell.face == old @round.throw.pose.top)
+    old @call is some(judged)
+      and count == judged.at_roll
+      and @outcomes == old @outcomes + [if count == judged.wanted { Outcome.met } else { :missed }]
+      and is_newly_made(@call)
+  }
+
   if @phase is not :rolling { return }
   round.beat(edit @round.flock, edit @round.throw)
+  has_rolled = @round.throw.rolls_done > @outcomes.size
+  if has_rolled and @call is some(due) {
+    @outcomes.push(due.judge(@round.flock))
+    @call = call.make(@round)
+  }
+
   if not @round.throw.has_landed() { return }
 
   if @round.flock.count_on(@round.throw.pose.top) == @round.promise {
@@ -143,6 +184,7 @@ pub fn Game.next_round(edit self) {
 
   @round = round.deal(edit @rng, @round.flock, @round.throw.pose, @streak)
   @forecast = @round.forecast()
+  (@call, @outcomes) = (call.make(@round), [])
   @phase = :waiting
 }
 
@@ -154,6 +196,7 @@ pub fn Game.restart(edit self) {
 
   @round = round.deal(edit @rng, Flock.new(), upright, 0)
   @forecast = @round.forecast()
+  (@call, @outcomes) = (call.make(@round), [])
   @phase = :waiting
   @streak = 0
 }

@@ -48,3 +48,20 @@ test "a dog that takes one step a beat can keep a streak through every difficult
 
   expect game.streak == 18
 }
+
+test "a dog that keeps still misses a call at each roll, and the throw goes on" {
+  var game = Game.new(u64(each(1..=3)))
+  sheepdog.play_round(edit game)
+  game.next_round()
+  game.toggle_pause()
+  for stop in 0..2 {
+    made = game.call
+    expect made?.face == game.round.throw.preview(stop).top
+    for _ in 0..32 {
+      expect game.call == made and game.outcomes.size == stop
+      game.beat()
+    }
+  }
+
+  expect game.outcomes == [:missed, :missed] and game.call is none and game.phase is :rolling
+}

@@ -72,6 +72,8 @@ pub fn Throw.landing(self) -> Pose {
   @preview(@rolls.size)
 }
 
+pub fn Throw.is_at_last_stop(self) -> Bool { @rolls_done == @rolls.size }
+
 pub fn Throw.has_landed(self) -> Bool { @beats_rested == @rest_beats }
 
 pub fn Throw.total_beats(self) -> Int { (@rolls.size + 1) * @rest_beats }
