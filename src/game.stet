@@ -1,9 +1,10 @@
-// A sitting: rounds one after another, their calls and verdicts, and the streak. It knows nothing
-// about the screen or the clock.
+// A sitting: rounds one after another, their calls and verdicts, the streak and the points. It
+// knows nothing about the screen or the clock.
 import random { Rng }
 import ./call { Call, Outcome, is_current, is_newly_made }
 import ./cube { Course, Face }
 import ./flock { Flock, dog_after_step, felt_holds }
+import ./points { Points }
 import ./pose { Pose, upright }
 import ./round { Forecast, Round, has_had_a_beat, is_fair, is_true_of, left_alone }
 import ./throw { is_fresh, is_one_beat_on }
@@ -20,6 +21,8 @@ pub type Game {
   pub readonly phase: Phase = :waiting,
   pub readonly streak: Size = 0,
   pub readonly best: Size = 0,
+  pub readonly points: Points = Points.new(),
+  pub readonly high: Size = 0,
   rng: Rng,
 }
   // There's a verdict exactly when the die has landed, and only the pips on top decide it.
@@ -70,6 +73,21 @@ pub type Game {
       not is_on_course(@call) and calls_met(@outcomes) <= calls_met(old @outcomes)
     }
   }
+  // The score grows by the pot and 10 more for each promise that's kept, and for nothing else.
+  claim every method except [restart] {
+    @points.score
+      == old @points.score
+        + if old @phase != :kept and @phase == :kept { old @points.pot + 10 } else { 0 }
+  }
+  claim every method except [beat, restart] { @points == old @points }
+  // No points come from nowhere or linger from an earlier throw, so none can be won twice.
+  claim if @round.throw.has_landed() {
+    @points.pot == 0
+  } else {
+    10 * calls_met(@outcomes) <= @points.pot <= 50 * calls_met(@outcomes)
+  }
+  claim 10 * @streak <= @points.score <= @high
+  claim every method { @high == max(old @high, @points.score) }
 
 spec fn is_on_course(open: Call?) -> Bool { open is some(made) and made.at_roll == made.wanted }
 
@@ -93,11 +111,11 @@ spec fn is_new_round(game: Game, flock: Flock, pose: Pose) -> Bool {
 }
 
 spec fn is_new_streak(game: Game) -> Bool {
-  game.streak == 0 and is_new_round(game, Flock.new(), upright)
+  game.streak == 0 and game.points == Points.new() and is_new_round(game, Flock.new(), upright)
 }
 
 pub fn Game.new(seed: u64) -> Game {
-  claim is_new_streak(result) and result.best == 0
+  claim is_new_streak(result) and result.best == 0 and result.high == 0
 
   var rng = random.new(seed)
   first = round.deal(edit rng, Flock.new(), upright, 0)
@@ -157,11 +175,28 @@ pub fn Game.beat(edit self) {
       and is_newly_made(@call)
   }
 
+  // Only a call or a landing changes the points.
+  claim {
+    before = old @points
+    if @outcomes == old @outcomes + [Outcome.met] {
+      @points.row == before.row + 1 and @points.pot == before.pot + before.call_worth()
+    } else if @outcomes == old @outcomes + [Outcome.missed] {
+      @points.row == 0 and @points.pot == before.pot
+    } else if @phase != old @phase {
+      @points.row == before.row
+        and @points.settled == before.pot + if @phase is :kept { 10 } else { 0 }
+    } else {
+      @points == before
+    }
+  }
+
   if @phase is not :rolling { return }
   round.beat(edit @round.flock, edit @round.throw)
   has_rolled = @round.throw.rolls_done > @outcomes.size
   if has_rolled and @call is some(due) {
-    @outcomes.push(due.judge(@round.flock))
+    outcome = due.judge(@round.flock)
+    @outcomes.push(outcome)
+    @points.count_call(outcome)
     @call = call.make(@round)
   }
 
@@ -171,8 +206,11 @@ pub fn Game.beat(edit self) {
     @phase = :kept
     @streak += 1
     @best = max(@best, @streak)
+    @points.win_pot()
+    @high = max(@high, @points.score)
   } else {
     @phase = :broken
+    @points.lose_pot()
   }
 }
 
@@ -199,4 +237,5 @@ pub fn Game.restart(edit self) {
   (@call, @outcomes) = (call.make(@round), [])
   @phase = :waiting
   @streak = 0
+  @points = Points.new()
 }

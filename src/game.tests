@@ -65,3 +65,18 @@ test "a dog that keeps still misses a call at each roll, and the throw goes on" 
 
   expect game.outcomes == [:missed, :missed] and game.call is none and game.phase is :rolling
 }
+
+test "a new die starts with no points and no row, and the highest score is remembered" {
+  var game = Game.new(u64(each(1..=3)))
+  for _ in 0..5 {
+    sheepdog.play_round(edit game)
+    game.next_round()
+  }
+
+  score = game.points.score
+  game.toggle_pause()
+  land(edit game)
+  expect score >= 50 and game.points.score == score
+  game.restart()
+  expect game.points == Points.new() and game.high == score
+}
