@@ -13,6 +13,7 @@ pub const glare = Color.numbered(221)
 
 pub const dog = Style { color: :numbered(231), background: :numbered(130), bold: true }
 pub const gold = Style { color: :numbered(214), bold: true }
+pub const called = Style { color: ink, background: :numbered(51), bold: true }
 pub const good = Style { color: :green, bold: true }
 pub const bad = Style { color: :red, bold: true }
 

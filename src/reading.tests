@@ -41,3 +41,9 @@ pub fn way_on_screen(landing: Pose, face: Face, toward: Face) -> Int {
   [(0, -1), (1, 0), (0, 1), (-1, 0)].find((to.column - from.column, to.row - from.row))
     else panic("that isn't one square away")
 }
+
+// Whether each phrase is on the screen as whole words, so that "Pot 10" isn't found in "Pot 100".
+pub fn has_phrases(screen: Str, phrases: [Text]) -> Bool {
+  spaced = " {screen.replace("\n", " ").replace("»", " ").replace("«", " ")} "
+  phrases.all(phrase => spaced.contains(" {phrase} "))
+}

@@ -2,6 +2,7 @@
 import extra/term_ui as ui
 import extra/tui { Frame, Key, Style }
 import ./board
+import ./bonus
 import ./game { Game }
 import ./metronome { Metronome }
 import ./palette
@@ -14,6 +15,11 @@ const hurry_beats = 4
 const screen_columns = 80
 const screen_rows = 23
 const sidebar_column = board.columns + 2
+const score_column = 23
+
+// The call and the pot go in a corner that the unfolded die leaves empty, beside its path.
+const bonus_column = 29
+const bonus_row = 15
 
 table keys_for(arrow: Arrow) -> [Key; 3] {
   :up    => [:up, :char('w'), :char('k')]
@@ -73,13 +79,19 @@ fn handle_keys(edit playing: Game) {
 fn draw(playing: Game) -> Frame {
   var frame = Frame.new((screen_columns, screen_rows))
   frame.put_frame(0, 1, board.draw(playing.round))
+  frame.put_frame(bonus_column, bonus_row, bonus.draw(playing.call, playing.points))
   frame.put_frame(sidebar_column, 1, sidebar.draw(playing.round, playing.forecast))
   frame.put(2, 0, "PIPS ON THE MOVE", palette.gold)
-  frame.put(sidebar_column, 0, "Streak {playing.streak}   Best {playing.best}", Style {
-    bold: true,
-  })
+  bold = Style { bold: true }
+  frame.put(score_column, 0, "Score {playing.points.score}   High {playing.high}", bold)
+  frame.put(sidebar_column, 0, "Streak {playing.streak}   Best {playing.best}", bold)
 
   (message, style) = status(playing)
+  if playing.round.throw.has_landed() {
+    fate = if playing.phase is :kept { "won" } else { "lost" }
+    frame.put(2, screen_rows - 3, "{playing.points.settled} points {fate}.", style)
+  }
+
   frame.put(2, screen_rows - 2, message, style)
   frame.put(
     2,

@@ -1,7 +1,7 @@
 import random
 import extra/tui { Color }
 import ./cube { Course, Face, neighbors }
-import ./reading { glyphs, way_on_screen }
+import ./reading { glyphs, has_phrases, way_on_screen }
 import ./round { Round }
 import ./sheepdog
 import ./unfolding { Square, square }
@@ -315,7 +315,7 @@ test "neither time nor Enter moves anything during a pause" {
   expect sitting.playing.round.throw.beats_done() == 4
 }
 
-test "the board and the sidebar reach the screen whole and in color" {
+test "the board, the bonus and the sidebar reach the screen whole and in color" {
   (size, left, top) = each(((80, 23), 0, 1), ((81, 24), 0, 1), ((120, 41), 20, 10))
   var sitting = Sitting.new()
   sitting.session.resize(size)
@@ -323,8 +323,18 @@ test "the board and the sidebar reach the screen whole and in color" {
   screen = glyphs(sitting.frame())
   current = sitting.playing.round
   side = sidebar.draw(current, current.forecast())
-  for (column, part) in [(left, board.draw(current)), (left + 52, side)] {
+  var die = board.draw(current)
+  die.put_frame(29, 14, bonus.draw(sitting.playing.call, sitting.playing.points))
+  for (column, part) in [(left, die), (left + 52, side)] {
     for row, line in glyphs(part) { expect screen[top + row][column..column + line.size] == line }
+  }
+}
+
+test "the bonus hides nothing of the die" (seed: u64) {
+  playing = Game.new(seed)
+  screen = glyphs(draw(playing))
+  for row, line in glyphs(board.draw(playing.round)) {
+    for column, glyph in line { expect glyph.char == ' ' or screen[row + 1][column] == glyph }
   }
 }
 
@@ -479,4 +489,78 @@ fn outcome(lead_in: Str, columns: Int, keys: Str) -> (Bool, game.Phase, Round) {
   _ = sitting.frame()
   sitting.press(keys)
   (sitting.session.has_quit(), sitting.playing.phase, sitting.playing.round)
+}
+
+// Types the keys and then this many presses of Enter in one go, so that only Enter moves the clock.
+fn Sitting.play(edit self, keys: Str, seconds: Size) { @press(keys + "\r".repeat(seconds)) }
+
+fn Sitting.expect_shown(edit self, phrases: [Text]) {
+  screen = @screen()
+  expect has_phrases(screen, phrases)
+}
+
+// Whether `At the roll` is green, and whether it has a tick.
+fn Sitting.at_roll_signs(edit self) -> (Bool, Bool) {
+  line = glyphs(@frame())[17][30..50]
+  (line[0].style.color == :green, line.any(glyph => glyph.char == '✓'))
+}
+
+test "a missed call doesn't stop a kept promise from scoring" {
+  var sitting = Sitting.new(5)
+  sitting.expect_shown(["Call: 2 on snow", "At the roll: 1", "Pot 0", "Score 0", "High 0"])
+  expect sitting.at_roll_signs() == (false, false)
+  sitting.play("waaw", 12)
+  expect not sitting.screen().contains(each("Call", "At the roll"))
+  sitting.play("", 12)
+  sitting.expect_shown(["4 on top, as promised.", "10 points won."])
+  sitting.expect_shown(["Streak 1", "Score 10", "High 10"])
+}
+
+test "calls fill the pot over five throws, and a wrong landing loses only the last pot" {
+  var sitting = Sitting.new(7)
+  sitting.press("asswwa")
+  sitting.expect_shown(["Call: 2 on snow", "At the roll: 2", "If you stay: 3", "Herd 1 in"])
+  expect sitting.at_roll_signs() == (true, true)
+  sitting.play("", 12)
+  sitting.expect_shown(["Pot 10", "Score 0"])
+  for keys in ["ddddw", ""] {  // More presses of Enter add nothing.
+    sitting.play(keys, 12)
+    sitting.expect_shown(["20 points won.", "Pot 0", "Score 20"])
+  }
+
+  sitting.press(" ")
+  sitting.expect_shown(["Call: 1 on sky", "At the roll: 0", "+20"])
+  expect sitting.pips_shown(:sky).size == 4
+  sitting.play("aasa", 8)
+  sitting.expect_shown(["Pot 20", "Call: 3 on snow", "At the roll: 2"])
+  sitting.play("ww", 8)
+  sitting.expect_shown(["Pot 50"])
+  sitting.play("", 8)
+  sitting.expect_shown(["60 points won.", "Score 80"])
+
+  sitting.press(" ")
+  sitting.expect_shown(["Call: 2 on sand", "At the roll: 3"])
+  sitting.play("aawwaaaaa", 8)
+  sitting.expect_shown(["Pot 40", "Call: 9 on plum", "At the roll: 10"])
+  sitting.play("w", 8)
+  sitting.expect_shown(["Pot 90"])
+  sitting.play("ss", 8)
+  sitting.expect_shown(["Score 180"])
+
+  sitting.play(" dd", 7)
+  sitting.expect_shown(["Pot 50", "Call: 3 on rose", "At the roll: 2"])
+  sitting.play("", 7)
+  sitting.expect_shown(["Pot 50"])
+  sitting.play("", 7)
+  sitting.expect_shown(["Streak 4", "Score 240"])
+
+  sitting.play(" wwwww", 7)
+  sitting.expect_shown(["Pot 10"])
+  sitting.play("dssss", 7)
+  sitting.expect_shown(["Pot 30", "High 240"])
+  sitting.play("", 7)
+  sitting.expect_shown(["1 on top, not 2.", "30 points lost.", "Pot 0", "Score 240", "High 240"])
+  sitting.press(" ")
+  sitting.expect_shown(["Streak 0", "Score 0", "Best 4", "High 240", "+10"])
+  expect not sitting.screen().contains("points")
 }
