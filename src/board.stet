@@ -3,6 +3,7 @@
 import extra/tui { Frame, Style }
 import ./cube { Cell, Face, radius }
 import ./palette
+import ./pose { Pose }
 import ./round { Round }
 import ./unfolding { Arrow, Square, grid_columns, grid_rows, panel, square }
 
@@ -24,6 +25,10 @@ pub fn draw(current: Round) -> Frame {
 
   landing = current.throw.landing()
   draw_pen(edit frame, panel(landing, landing.top).middle)
+  if not current.throw.is_at_last_stop() {
+    draw_call_marks(edit frame, landing, current.throw.pose.top)
+  }
+
   for face in Face.all { draw_name(edit frame, current, face) }
   frame
 }
@@ -119,6 +124,18 @@ fn draw_pen(edit frame: Frame, middle: Square) {
     edge = middle.moved(end, to_gutter)
     put(edit frame, edge.moved(:left, to_gutter), left, palette.gold)
     put(edit frame, edge.moved(:right, to_gutter), right, palette.gold)
+  }
+}
+
+// Chevrons down both sides of the called face, which may be the pen. They take the half of each
+// gutter that neither the gold frame nor a cut edge uses.
+fn draw_call_marks(edit frame: Frame, landing: Pose, face: Face) {
+  middle = panel(landing, face).middle
+  left_half = if face == landing.side(:east) { 1 } else { 0 }
+  right_half = if face == landing.side(:west) { 0 } else { 1 }
+  for (side, half, mark) in [(Arrow.left, left_half, "»"), (Arrow.right, right_half, "«")] {
+    column = middle.moved(side, to_gutter).column * square_width + half
+    for offset in -radius..=radius { frame.put(column, middle.row + offset, mark, palette.called) }
   }
 }
 

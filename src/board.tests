@@ -1,9 +1,10 @@
 import colors { ColorSupport }
 import extra/tui { Run, format_runs }
+import ./call
 import ./cube { Course, neighbors }
 import ./flock { Flock }
 import ./game { Game }
-import ./pose { Pose, upright }
+import ./pose { Compass, upright }
 import ./reading { Glyph, glyphs, round_in_play, way_on_screen }
 import ./throw { Throw }
 
@@ -17,11 +18,11 @@ test "an ordinary die, unfolded for one roll to the east" {
                  ╏· ● · · · ╏
                  ╏← · ← · ← ╏
       plum FELT╍ ╔mint══════╗ snow TOP╍╍  rose╍╍╍╍╍╍
-     ╏░░░░░░░░░░ ║← · ← · ← ║ · · · · ·   → · → · → ╏
-     ╏░░○ ○ ○ ░░ ║· ● · ● · ║ · ·:· · ·   · ● · · · ╏
-     ╏░░░░░░░░░░ ║← · ● · ← ║ · ·:● · ·   → · → · → ╏
-     ╏░░○ ○ ○ ░░ ║· ● · ● ·:║ ·:@>·:·:·   · · · ● · ╏
-     ╏░░░░░░░░░░ ║← · ← · ← ║ · ·:· · ·   → · → · → ╏
+     ╏░░░░░░░░░░ ║← · ← · ← ║»· · · · ·  «→ · → · → ╏
+     ╏░░○ ○ ○ ░░ ║· ● · ● · ║»· ·:· · ·  «· ● · · · ╏
+     ╏░░░░░░░░░░ ║← · ● · ← ║»· ·:● · ·  «→ · → · → ╏
+     ╏░░○ ○ ○ ░░ ║· ● · ● ·:║»·:@>·:·:·  «· · · ● · ╏
+     ╏░░░░░░░░░░ ║← · ← · ← ║»· ·:· · ·  «→ · → · → ╏
       ╍╍╍╍╍╍╍╍╍╍ ╚══════════╝ ╍╍╍╍╍╍╍╍╍╍  ╍╍╍╍╍╍╍╍╍╍
                  ╏← · ← · ← ╏
                  ╏· ● · ● ·:╏
@@ -202,5 +203,30 @@ test "the small arrows point the way that a pip would slide, and the dog the way
     } else {
       expect shown == "·" + beside
     }
+  }
+}
+
+test "chevrons flank just the called face, wherever it lies, and leave the gold frame whole" {
+  // These bring the first top to each of the six places in the cross.
+  rolls: List<Compass> =
+    each([:north], [:east], [:south], [:west], [:east, :east], [:east, :east, :east, :east])
+  var current = Round { flock: Flock.new(), throw: Throw.new(upright, rolls, 1), promise: 1 }
+  while not current.throw.has_landed() {
+    picture = glyphs(draw(current))
+    called = call.make(current)?.face
+    marks = picture.sum(line => line.count(glyph => glyph.char is '»' | '«'))
+    expect marks == if called is none { 0 } else { 10 }
+    expect draw(current).text().count("║") == 10
+    if called is some(face) {
+      middle = square(current.throw.landing(), Cell { face, x: 0, y: 0 })
+      for (side, char) in [(Arrow.left, '»'), (:right, '«')] {
+        for steps in -2..=2 {
+          gutter = halves(picture, middle.moved(side, 3).moved(:down, steps))
+          expect gutter.has(Glyph { char, style: palette.called })
+        }
+      }
+    }
+
+    current.throw.beat()
   }
 }

@@ -9,6 +9,8 @@ pub const alarm = Color.numbered(160)
 pub const felt = Color.numbered(22)
 pub const felt_nap = Color.numbered(28)
 pub const chalk = Color.numbered(252)
+pub const good_chalk = Color.numbered(120)
+pub const bad_chalk = Color.numbered(210)
 pub const glare = Color.numbered(221)
 
 pub const dog = Style { color: :numbered(231), background: :numbered(130), bold: true }

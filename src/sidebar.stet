@@ -1,6 +1,7 @@
 // Draws what's coming: the promise, the forecast, the time that's left and the die's path along the
 // table.
-import extra/tui { Frame, Style }
+import extra/tui { Color, Frame, Style }
+import ./call { Outcome }
 import ./palette
 import ./pose { Compass }
 import ./round { Advice, Forecast, Promise, Round }
@@ -15,11 +16,11 @@ const table_rows = 10
 const tile_columns = 5
 const tile_rows = 2
 
-pub fn draw(current: Round, forecast: Forecast) -> Frame {
+pub fn draw(current: Round, forecast: Forecast, outcomes: [Outcome]) -> Frame {
   var frame = Frame.new((columns, rows))
   draw_promise(edit frame, 1, current, forecast)
   draw_time(edit frame, 6, current.throw)
-  frame.put_frame(0, 9, draw_table(current.throw))
+  frame.put_frame(0, 9, draw_table(current.throw, outcomes))
   frame
 }
 
@@ -86,8 +87,13 @@ fn next_event(throw: Throw) -> Text {
   }
 }
 
+table outcome_mark(outcome: Outcome) -> (Str, Color) {
+  :met    => ("✓", palette.good_chalk)
+  :missed => ("✗", palette.bad_chalk)
+}
+
 // The table from above. Each tile is a place where the die rests, named for the face then on top.
-fn draw_table(throw: Throw) -> Frame {
+fn draw_table(throw: Throw, outcomes: [Outcome]) -> Frame {
   var frame = Frame.new((columns, table_rows))
   for row in 0..table_rows {
     frame.put(0, row, " ".repeat(columns), Style { background: palette.felt })
@@ -104,13 +110,12 @@ fn draw_table(throw: Throw) -> Frame {
   left = (columns - (end.column + 1) * tile_columns) / 2
   top = (table_rows - (end.row + 1) * tile_rows) / 2
   for stop, place in path {
-    draw_tile(
-      edit frame,
-      left + place.column * tile_columns,
-      top + place.row * tile_rows,
-      throw,
-      stop,
-    )
+    (column, row) = (left + place.column * tile_columns, top + place.row * tile_rows)
+    draw_tile(edit frame, column, row, throw, stop)
+    if outcomes.get(stop) is some(outcome) {
+      (mark, color) = outcome_mark(outcome)
+      frame.put(column + 1, row + 1, mark, Style { color, background: palette.felt, bold: true })
+    }
   }
 
   frame

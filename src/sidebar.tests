@@ -3,7 +3,7 @@ import ./flock { Flock }
 import ./pose { Pose, upright }
 import ./reading { glyphs, round_in_play }
 
-fn drawn(current: Round) -> Frame { draw(current, current.forecast()) }
+fn drawn(current: Round) -> Frame { draw(current, current.forecast(), outcomes: []) }
 
 fn sample(beats: Int) -> Text {
   var throw = Throw.new(upright, [:east, :north], 20)
@@ -24,6 +24,13 @@ test "the path runs east and then north, and marks where the die is" {
   path = sample(20).lines()[12..16].map(line => "{line.trim_end()}")
   expect path
     == ["              sand", "               ★", "         snow mint", "          →  [ ↑ ]"]
+}
+
+test "each judged stop is marked under its name" {
+  var throw = Throw.new(upright, [:east, :north], 1)
+  for _ in 0..2 { throw.beat() }
+  path = draw_table(throw, [:met, :missed]).text().lines()[5..7].map(line => "{line.trim_end()}")
+  expect path == ["         snow mint", "         ✓→   ✗↑"]
 }
 
 test "the next event is announced" {
@@ -56,7 +63,7 @@ test "at any moment, it gives the promise, the face that will really land, and t
 test "every throw fits on the table" (seed: u32, streak: u8) {
   var rng = random.new(seed)
   dealt = round.deal(edit rng, Flock.new(), upright, streak).throw
-  picture = draw_table(dealt).text()
+  picture = draw_table(dealt, outcomes: []).text()
   expect Arrow.all.sum(arrow => picture.count(arrow.symbol)) == dealt.rolls.size
   expect picture.count("★") == 1
 }

@@ -80,7 +80,11 @@ fn draw(playing: Game) -> Frame {
   var frame = Frame.new((screen_columns, screen_rows))
   frame.put_frame(0, 1, board.draw(playing.round))
   frame.put_frame(bonus_column, bonus_row, bonus.draw(playing.call, playing.points))
-  frame.put_frame(sidebar_column, 1, sidebar.draw(playing.round, playing.forecast))
+  frame.put_frame(
+    sidebar_column,
+    1,
+    sidebar.draw(playing.round, playing.forecast, playing.outcomes),
+  )
   frame.put(2, 0, "PIPS ON THE MOVE", palette.gold)
   bold = Style { bold: true }
   frame.put(score_column, 0, "Score {playing.points.score}   High {playing.high}", bold)

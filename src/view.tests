@@ -322,7 +322,7 @@ test "the board, the bonus and the sidebar reach the screen whole and in color" 
   sitting.press("dd\r\r")
   screen = glyphs(sitting.frame())
   current = sitting.playing.round
-  side = sidebar.draw(current, current.forecast())
+  side = sidebar.draw(current, current.forecast(), outcomes: [])
   var die = board.draw(current)
   die.put_frame(29, 14, bonus.draw(sitting.playing.call, sitting.playing.points))
   for (column, part) in [(left, die), (left + 52, side)] {
@@ -505,11 +505,28 @@ fn Sitting.at_roll_signs(edit self) -> (Bool, Bool) {
   (line[0].style.color == :green, line.any(glyph => glyph.char == '✓'))
 }
 
+// Each mark on the path after the name of its stop, in alphabetical order.
+fn Sitting.marked_stops(edit self) -> List<Text> {
+  screen = glyphs(@frame())
+  var marked = List<Text>()
+  for row in 10..20 {
+    for column in 52..80 {
+      mark = screen[row][column].char
+      if mark is not '✓' | '✗' { continue }
+      name = screen[row - 1][column..column + 4].map(glyph => "{glyph.char}").join("")
+      marked.push("{name.trim()} {mark}")
+    }
+  }
+
+  marked.sorted()
+}
+
 test "a missed call doesn't stop a kept promise from scoring" {
   var sitting = Sitting.new(5)
   sitting.expect_shown(["Call: 2 on snow", "At the roll: 1", "Pot 0", "Score 0", "High 0"])
   expect sitting.at_roll_signs() == (false, false)
   sitting.play("waaw", 12)
+  expect sitting.marked_stops() == ["snow ✗"]
   expect not sitting.screen().contains(each("Call", "At the roll"))
   sitting.play("", 12)
   sitting.expect_shown(["4 on top, as promised.", "10 points won."])
@@ -523,6 +540,7 @@ test "calls fill the pot over five throws, and a wrong landing loses only the la
   expect sitting.at_roll_signs() == (true, true)
   sitting.play("", 12)
   sitting.expect_shown(["Pot 10", "Score 0"])
+  expect sitting.marked_stops() == ["snow ✓"]
   for keys in ["ddddw", ""] {  // More presses of Enter add nothing.
     sitting.play(keys, 12)
     sitting.expect_shown(["20 points won.", "Pot 0", "Score 20"])
@@ -551,6 +569,7 @@ test "calls fill the pot over five throws, and a wrong landing loses only the la
   sitting.expect_shown(["Pot 50", "Call: 3 on rose", "At the roll: 2"])
   sitting.play("", 7)
   sitting.expect_shown(["Pot 50"])
+  expect sitting.marked_stops().has("rose ✗")
   sitting.play("", 7)
   sitting.expect_shown(["Streak 4", "Score 240"])
 
