@@ -20,6 +20,7 @@ pub fn draw(current: Round, forecast: Forecast, outcomes: [Outcome]) -> Frame {
   var frame = Frame.new((columns, rows))
   draw_promise(edit frame, 1, current, forecast)
   draw_time(edit frame, 6, current.throw)
+  draw_countdowns(edit frame, 8, current.throw)
   frame.put_frame(0, 9, draw_table(current.throw, outcomes))
   frame
 }
@@ -74,6 +75,17 @@ fn draw_time(edit frame: Frame, row: Int, throw: Throw) {
   for at, way in throw.rolls {
     column = columns * (at + 1) / (throw.rolls.size + 1)
     frame.put(column, row + 1, arrow_for(way).symbol, Style { bold: true })
+  }
+}
+
+// Each has the color of what it times, the call or the promise.
+fn draw_countdowns(edit frame: Frame, row: Int, throw: Throw) {
+  if throw.seconds_to_roll() is some(seconds) {
+    frame.put(0, row, "Rolls in {seconds}s", palette.called)
+  }
+
+  if throw.seconds_to_landing() is some(seconds) {
+    frame.put(15, row, "Lands in {seconds}s", palette.gold)
   }
 }
 

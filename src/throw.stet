@@ -4,6 +4,8 @@
 // the last one before it counts as landed.
 import ./pose { Compass, Pose }
 
+const beats_per_second = 4
+
 // The die leans into a roll for the last few beats before it.
 const lean_beats = 8
 
@@ -79,6 +81,28 @@ pub fn Throw.has_landed(self) -> Bool { @beats_rested == @rest_beats }
 pub fn Throw.total_beats(self) -> Int { (@rolls.size + 1) * @rest_beats }
 
 pub fn Throw.beats_done(self) -> Int { @rolls_done * @rest_beats + @beats_rested }
+
+pub fn Throw.seconds_to_landing(self) -> Int? {
+  claim (result is none) == @has_landed()
+  claim if result is some(seconds) {
+    rounds_up_to((@rolls.size + 1) * @rest_beats - age(self), seconds)
+  }
+
+  if @has_landed() { return none }
+  (@total_beats() - @beats_done()).ceil_div(beats_per_second)
+}
+
+pub fn Throw.seconds_to_roll(self) -> Int? {
+  claim (result is none) == (@rolls_done == @rolls.size)
+  claim if result is some(seconds) {
+    rounds_up_to((@rolls_done + 1) * @rest_beats - age(self), seconds)
+  }
+
+  if @is_at_last_stop() { return none }
+  (@rest_beats - @beats_rested).ceil_div(beats_per_second)
+}
+
+spec fn rounds_up_to(beats: Int, seconds: Int) -> Bool { 4 * (seconds - 1) < beats <= 4 * seconds }
 
 // The way that the die is leaning, if it's about to roll.
 pub fn Throw.lean(self) -> Compass? {

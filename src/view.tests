@@ -583,3 +583,22 @@ test "calls fill the pot over five throws, and a wrong landing loses only the la
   sitting.expect_shown(["Streak 0", "Score 0", "Best 4", "High 240", "+10"])
   expect not sitting.screen().contains("points")
 }
+
+test "the countdowns are rounded up, and each goes when there's nothing left to count to" {
+  var sitting = Sitting.new(5)
+  sitting.expect_shown(["Rolls in 12s", "Lands in 24s"])
+  sitting.press(" ")
+  for (beats, roll, landing) in [(3, 12, 24), (1, 11, 23), (43, 1, 13)] {
+    sitting.wait(beats)
+    sitting.expect_shown(["Rolls in {roll}s", "Lands in {landing}s"])
+  }
+
+  for (beats, landing) in [(1, 12), (47, 1)] {
+    sitting.wait(beats)
+    sitting.expect_shown(["Lands in {landing}s"])
+    expect not sitting.screen().contains("Rolls in")
+  }
+
+  sitting.wait(1)
+  expect not sitting.screen().contains("Lands in")
+}
