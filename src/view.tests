@@ -2,6 +2,7 @@ import random
 import extra/tui { Color }
 import ./cube { Course, Face, neighbors }
 import ./reading { glyphs, has_phrases, way_on_screen }
+import ./referee { Referee, at_the_roll }
 import ./round { Round }
 import ./sheepdog
 import ./unfolding { Square, square }
@@ -601,4 +602,51 @@ test "the countdowns are rounded up, and each goes when there's nothing left to 
 
   sitting.wait(1)
   expect not sitting.screen().contains("Lands in")
+}
+
+fn Sitting.expect_agreement(edit self, watching: Referee) {
+  current = @playing.round
+  pot = if current.throw.has_landed() { 0 } else { watching.at_stake() }
+  @expect_shown(["Pot {pot}", "Score {watching.score()}", "High {watching.high}"])
+  if @playing.phase is :broken { @expect_shown(["{watching.at_stake()} points lost."]) }
+  expect @marked_stops().size == current.throw.rolls_done
+  if watching.wanted is some(wanted) and at_the_roll(current) is some(still) {
+    @expect_shown(["Call: {wanted} on {current.throw.pose.top.name}", "At the roll: {still}"])
+    expect @at_roll_signs() == (still == wanted, still == wanted)
+  } else {
+    expect not @screen().contains("Call")
+  }
+}
+
+// Runs at random for a while, or until the call is on course, or at the last stop the promise.
+fn herd_at_random(edit playing: Game, edit rng: random.Rng) {
+  for _ in 0..12 {
+    is_content = playing.call.map(open => open.at_roll == open.wanted)
+      else (playing.forecast.advice is :just_right)
+    if is_content { return }
+    playing.walk_dog(neighbors(playing.round.flock.dog.cell.face)[rng.below(4)])
+  }
+}
+
+test "through steps, pauses, wins and losses, the screen has the referee's calls and points" {
+  set_time_limit(120s)
+  seed = each(1..=12)
+  var sitting = Sitting.new(u64(seed)), rng = random.new(seed)
+  var watching = Referee.new(sitting.playing.round)
+  for _ in 0..8 {
+    while not sitting.playing.round.throw.has_landed() {
+      if rng.chance(0.3) { herd_at_random(edit sitting.playing, edit rng) }
+      if rng.chance(0.1) { sitting.playing.toggle_pause() }
+      if rng.chance(0.05) { sitting.expect_agreement(watching) }
+      before = sitting.playing.round
+      sitting.playing.beat()
+      watching.watch_beat(before, sitting.playing.round)
+    }
+
+    sitting.expect_agreement(watching)
+    is_new_die = sitting.playing.phase is :broken
+    sitting.press(" ")
+    watching.watch_deal(sitting.playing.round, is_new_die)
+    sitting.expect_agreement(watching)
+  }
 }
