@@ -1,0 +1,50 @@
+// The best streak and the highest score, and the file that keeps them between games.
+import io
+import json { Json }
+
+// Neither field has a default, so that some other JSON file isn't taken for a record and replaced.
+pub data Record { best: Size, high: Size }
+
+pub Record is Json { is_saved = true }
+
+pub const blank = Record { best: 0, high: 0 }
+
+// A record is a few dozen bytes, so a file that's larger than this is something else.
+const max_bytes = 4096
+
+// How long a save waits for its turn. Another game may have been suspended in the middle of one.
+const max_wait = 2s
+
+pub fn load(path: Path) -> Record {
+  claim never uses files except [files.read]
+
+  contents = io.read(path, max_bytes) catch io.Error { reason: :missing, .. } { return blank }
+  json.decode_saved<Record>(contents)
+}
+
+// Keeps the higher of each number, since another game may have saved since this one began.
+pub fn save(path: Path, reached: Record) {
+  claim never uses files except [io.update]
+
+  io.update(path, max_bytes, max_wait, contents => raised(contents, reached))
+}
+
+// What to write in place of `contents`, which is none for a missing file.
+fn raised(contents: [u8]?, reached: Record) -> List<u8> {
+  // What can't be understood is never replaced.
+  claim if succeeds {
+    (if contents is some(bytes) { json.try_decode<Record>(bytes) } else { blank }) is some(before)
+      and json.try_decode<Record>(result) is some(after)
+      and is_higher_of(after.best, before.best, reached.best)
+      and is_higher_of(after.high, before.high, reached.high)
+  }
+
+  saved = if contents is some(bytes) { json.decode_saved<Record>(bytes) } else { blank }
+  higher = Record { best: max(saved.best, reached.best), high: max(saved.high, reached.high) }
+  json.encode(higher).into_bytes()
+}
+
+// The number hasn't gone down, and wasn't made up.
+spec fn is_higher_of(number: Int, saved: Int, reached: Int) -> Bool {
+  number >= saved and number >= reached and (number == saved or number == reached)
+}
