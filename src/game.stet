@@ -6,6 +6,7 @@ import ./cube { Course, Face }
 import ./flock { Flock, dog_after_step, felt_holds }
 import ./points { Points }
 import ./pose { Pose, upright }
+import ./record { Record }
 import ./round { Forecast, Round, has_had_a_beat, is_fair, is_true_of, left_alone }
 import ./throw { is_fresh, is_one_beat_on }
 
@@ -114,13 +115,22 @@ spec fn is_new_streak(game: Game) -> Bool {
   game.streak == 0 and game.points == Points.new() and is_new_round(game, Flock.new(), upright)
 }
 
-pub fn Game.new(seed: u64) -> Game {
-  claim is_new_streak(result) and result.best == 0 and result.high == 0
+pub fn Game.new(seed: u64, earlier: Record = record.blank) -> Game {
+  claim is_new_streak(result) and result.best == earlier.best and result.high == earlier.high
 
   var rng = random.new(seed)
   first = round.deal(edit rng, Flock.new(), upright, 0)
-  Game { round: first, forecast: first.forecast(), call: call.make(first), rng }
+  Game {
+    round: first,
+    forecast: first.forecast(),
+    call: call.make(first),
+    best: earlier.best,
+    high: earlier.high,
+    rng,
+  }
 }
+
+pub fn Game.record(self) -> Record { Record { best: @best, high: @high } }
 
 // A step also sets a waiting die rolling.
 pub fn Game.walk_dog(edit self, toward: Face) {

@@ -2,30 +2,37 @@
 import cli
 import io
 import screen_io { ScreenIo }
+import settings
 import terminal
 import extra/term_ui as ui
 import ./game { Game }
+import ./keeper { Keeper, Place }
 import ./metronome { Metronome }
 import ./view
 
 // Herd the spots of a tumbling die, so that the promised number is on top when it lands.
 data Options is cli.Cli {
-  seed: u64?,  // get the same deals for the same play
+  seed: u64?,         // get the same deals for the same play, as practice unless there's a --record
+  record: cli.File?,  // keep the best streak and highest score here, and not in ~/.pips-record
 }
 
-type App { playing: Game, metronome: Metronome = Metronome.new() }
+type App { playing: Game, keeper: Keeper, metronome: Metronome = Metronome.new() }
 
 // How long the program has to finish after a signal such as SIGTERM.
 const time_to_stop = 5s
 
 // Takes over the terminal, runs the view until it ends, and then puts the terminal back.
-fn run_on_screen(edit app: App) -> ui.Ending {
+fn run_on_screen(edit app: App, place: Place) -> ui.Ending {
   (ending, received) = terminal.full_screen(time_to_stop, screen => with ScreenIo = screen.io() {
     ui.run(
       edit app,
       ui.Options { uses_mouse: false },
       (edit draft, edit provider) => with ui.View = edit provider {
-        view.show(edit draft.playing, edit draft.metronome)
+        view.show(edit draft.playing, edit draft.metronome, draft.keeper.is_unsaved)
+
+        // A record grows only at a landing, when the clock has stopped, so the screen can wait for
+        // the save. It then never shows a record that a kill would lose.
+        draft.keeper.keep(place, draft.playing.record())
       },
     )
   })
@@ -35,10 +42,20 @@ fn run_on_screen(edit app: App) -> ui.Ending {
   ending
 }
 
-fn main() -> u8 {
+fn record_place(options: Options) -> Place {
+  if options.record is some(file) { return :file(file.path()) }
+  if options.seed is not none { return :practice }
+  at_home = settings.path("HOME/.pips-record") catch _ { none }
+  if at_home is some(path) { :file(path) } else { :homeless }
+}
+
+pub fn main() -> u8 {
   options = cli.read<Options>("pips") catch e { return cli.report(e) }
-  var app = App { playing: Game.new(options.seed else Random.bytes(8).load_le64(0)) }
-  ending = run_on_screen(edit app) catch e {
+  place = record_place(options)
+  opened = Keeper.open(place)
+  seed = options.seed else Random.bytes(8).load_le64(0)
+  var app = App { playing: Game.new(seed, opened.latest), keeper: opened }
+  ending = run_on_screen(edit app, place) catch e {
     return io.report(1, "pips: can't use the terminal: {e}")
   }
 

@@ -18,8 +18,11 @@ const max_wait = 2s
 pub fn load(path: Path) -> Record {
   claim never uses files except [files.read]
 
-  contents = io.read(path, max_bytes) catch io.Error { reason: :missing, .. } { return blank }
-  json.decode_saved<Record>(contents)
+  found = io.stat(path) else return blank
+
+  // Reading a pipe or a terminal could wait forever.
+  if found.kind is not :file { fail io.error(path, :not_file) }
+  json.decode_saved<Record>(io.read(path, max_bytes))
 }
 
 // Keeps the higher of each number, since another game may have saved since this one began.

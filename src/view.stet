@@ -33,7 +33,7 @@ fn is_typed(key: Key) -> Bool {
   ui.is_pressed(key) or (key is :char(letter) and ui.is_pressed(:char(letter.upper_ascii())))
 }
 
-pub fn show(edit playing: Game, edit metronome: Metronome) {
+pub fn show(edit playing: Game, edit metronome: Metronome, is_unsaved: Bool) {
   if is_typed(:char('q')) { ui.quit() }
   ui.with_size((columns, rows) => {
     // The game stands still while it can't be seen.
@@ -50,7 +50,11 @@ pub fn show(edit playing: Game, edit metronome: Metronome) {
     }
 
     ui.canvas((edit frame) => {
-      frame.put_frame((columns - screen_columns) / 2, (rows - screen_rows) / 2, draw(playing))
+      frame.put_frame(
+        (columns - screen_columns) / 2,
+        (rows - screen_rows) / 2,
+        draw(playing, is_unsaved),
+      )
     })
   })
 }
@@ -76,7 +80,7 @@ fn handle_keys(edit playing: Game) {
   }
 }
 
-fn draw(playing: Game) -> Frame {
+fn draw(playing: Game, is_unsaved: Bool) -> Frame {
   var frame = Frame.new((screen_columns, screen_rows))
   frame.put_frame(0, 1, board.draw(playing.round))
   frame.put_frame(bonus_column, bonus_row, bonus.draw(playing.call, playing.points))
@@ -89,6 +93,9 @@ fn draw(playing: Game) -> Frame {
   bold = Style { bold: true }
   frame.put(score_column, 0, "Score {playing.points.score}   High {playing.high}", bold)
   frame.put(sidebar_column, 0, "Streak {playing.streak}   Best {playing.best}", bold)
+  if is_unsaved {
+    frame.put(sidebar_column, 1, "Record not saved", palette.bad)
+  }
 
   (message, style) = status(playing)
   if playing.round.throw.has_landed() {

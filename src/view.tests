@@ -18,7 +18,7 @@ fn Sitting.new(seed: u64 = 1) -> Sitting {
 
 fn Sitting.frame(edit self) -> Frame {
   @session.render((edit provider) => with ui.View = edit provider {
-    show(edit @playing, edit @metronome)
+    show(edit @playing, edit @metronome, is_unsaved: false)
   })
 }
 
@@ -333,7 +333,7 @@ test "the board, the bonus and the sidebar reach the screen whole and in color" 
 
 test "the bonus hides nothing of the die" (seed: u64) {
   playing = Game.new(seed)
-  screen = glyphs(draw(playing))
+  screen = glyphs(draw(playing, is_unsaved: false))
   for row, line in glyphs(board.draw(playing.round)) {
     for column, glyph in line { expect glyph.char == ' ' or screen[row + 1][column] == glyph }
   }

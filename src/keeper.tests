@@ -1,0 +1,156 @@
+// These tests run copies of the real main on a simulated machine, where they share a disk.
+import random
+import extra/tui
+import server/scenarios {
+  HostProcess, becomes_true, main_host, read_file, set_disk_fault, start_command, wait, write_file,
+}
+import ./main
+import ./reading { has_phrases }
+
+fn screen_of(pips: HostProcess) -> Text {
+  var pane = tui.Pane.new(80, 24, 0)
+  _ = pane.push(pips.terminal_output().bytes)
+  pane.frame(0).text()
+}
+
+fn expect_shown(pips: HostProcess, phrases: [Text]) {
+  expect becomes_true(5s, () => has_phrases(screen_of(pips), phrases))
+}
+
+fn has_notice(pips: HostProcess) -> Bool { screen_of(pips).contains("Record not saved") }
+
+fn open_game(arguments: Str) -> HostProcess {
+  pips = start_command(arguments, has_terminal: true)
+  expect_shown(pips, ["Move to start."])
+  pips
+}
+
+// Types each run of keys, and then that many presses of Enter, all in one go.
+fn play(pips: HostProcess, moves: [(Str, Size)]) {
+  pips.type_text(moves.map(((keys, seconds)) => keys + "\r".repeat(seconds)).join(""))
+}
+
+fn win_once_with_seed_5(pips: HostProcess) {
+  play(pips, [("waaw", 24)])
+  expect_shown(pips, ["Streak 1", "Score 10"])
+}
+
+fn win_four_with_seed_7(pips: HostProcess) {
+  play(pips, [("asswwa", 12), ("ddddw", 12), (" aasa", 8), ("ww", 16)])
+  play(pips, [(" aawwaaaaa", 8), ("w", 8), ("ss", 8), (" dd", 21)])
+  expect_shown(pips, ["Best 4", "High 240"])
+}
+
+test "a record outlasts a kill, and a lower one from a game that began earlier" with scenarios {
+  scenarios.run(main.main, autostart: false, () => {
+    second = open_game("--seed 5 --record r")
+    first = open_game("--seed 7 --record r")
+    win_four_with_seed_7(first)
+    play(first, [(" wwwww", 7), ("dssss", 14), (" ", 0)])
+    expect_shown(first, ["Streak 0", "Score 0"])
+    first.signal(:kill)
+    for arguments in ["--record r", "--seed 7 --record r"] {
+      expect_shown(open_game(arguments), ["Streak 0", "Score 0", "Best 4", "High 240"])
+    }
+
+    win_once_with_seed_5(second)
+    expect_shown(second, ["Best 1", "High 10"])
+    expect not has_notice(second) and read_file("r") == `{"best":4,"high":240}`
+  })
+}
+
+test "the record is in the home folder, and a practice game neither reads nor saves"
+    with scenarios {
+  scenarios.run(main.main, autostart: false, settings: ["HOME=/home/fly"], () => {
+    saved = `{"best":2,"high":30}`
+    write_file("/home/fly/.pips-record", saved)
+    expect_shown(open_game(""), ["Best 2", "High 30"])
+
+    files = main_host().edit_disk(disk => copy disk.files)
+    practice = open_game("--seed 7")
+    expect_shown(practice, ["Best 0", "High 0"])
+    win_four_with_seed_7(practice)
+    expect not has_notice(practice) and main_host().edit_disk(disk => disk.files == files)
+  })
+}
+
+test "a game with no options saves in the home folder" with scenarios {
+  scenarios.run(main.main, autostart: false, settings: ["HOME=/home/fly"], () => {
+    write_file("/home/fly/.profile", "")
+    pips = open_game("")
+    var rng = random.new(1)
+    while not screen_of(pips).contains("Just right!") {
+      is_lost = screen_of(pips).contains("Landed")
+      pips.type_text(if is_lost { " " } else { ["w", "d", "s", "a"][rng.below(4)] })
+      wait(10ms)
+    }
+
+    play(pips, [("", 24)])
+    expect_shown(pips, ["Best 1"])
+    expect read_file("/home/fly/.pips-record") is some(saved) and saved.starts_with(`{"best":1,`)
+  })
+}
+
+test "with no home folder, the game opens and says that the record isn't saved" with scenarios {
+  scenarios.run(main.main, autostart: false, settings: [each("HOME=", "TERM=xterm")], () => {
+    expect has_notice(open_game(""))
+  })
+}
+
+test "a file that isn't a record is left alone, and the game goes on" with scenarios {
+  scenarios.run(main.main, autostart: false, () => {
+    write_file("r", "hello")
+    pips = open_game("--seed 5 --record r")
+    expect has_notice(pips)
+    win_once_with_seed_5(pips)
+    expect_shown(pips, ["High 10", "Record not saved"])
+    expect read_file("r") == "hello"
+  })
+}
+
+test "a record in a missing folder isn't saved, whether Enter or the clock lands the die"
+    with scenarios {
+  seconds = each(23, 24)
+  scenarios.run(main.main, autostart: false, () => {
+    pips = open_game("--seed 5 --record nowhere/r")
+    play(pips, [("waaw", seconds)])
+    expect_shown(pips, ["Streak 1", "Score 10", "High 10", "Record not saved"])
+    expect not main_host().edit_disk(disk => disk.is_folder("nowhere"))
+  })
+}
+
+test "a higher score is saved by itself, and a save that works ends the notice" with scenarios {
+  scenarios.run(main.main, autostart: false, () => {
+    write_file("r", `{"best":9,"high":10}`)
+    pips = open_game("--seed 7 --record r")
+    set_disk_fault(:full)
+    play(pips, [("asswwa", 12), ("ddddw", 12)])
+    expect_shown(pips, ["High 20", "Record not saved"])
+    expect read_file("r") == `{"best":9,"high":10}`
+
+    set_disk_fault(:ok)
+    play(pips, [(" aasa", 8), ("ww", 16)])
+    expect_shown(pips, ["High 80"])
+    expect not has_notice(pips) and read_file("r") == `{"best":9,"high":80}`
+  })
+}
+
+test "a longer streak is saved by itself" with scenarios {
+  scenarios.run(main.main, autostart: false, () => {
+    write_file("r", `{"best":0,"high":500}`)
+    win_once_with_seed_5(open_game("--seed 5 --record r"))
+    expect read_file("r") == `{"best":1,"high":500}`
+  })
+}
+
+test "a kill, a power cut or a bad disk at a landing leaves the old record or the new"
+    with scenarios {
+  set_time_limit(120s)
+  scenarios.run(main.main, autostart: false, () => {
+    write_file("r", `{"best":1,"high":10}`)
+    pips = open_game("--seed 7 --record r")
+    play(pips, [("asswwa", 12), ("ddddw", 11)])
+    simulate(() => wait(2s))
+    expect read_file("r") is some(`{"best":1,"high":10}` | `{"best":1,"high":20}`)
+  })
+}
