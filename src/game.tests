@@ -1,5 +1,9 @@
+import extra/term_ui as ui
 import ./cube { neighbors }
+import ./metronome { Metronome }
+import ./reading { has_phrases }
 import ./sheepdog
+import ./view
 
 fn land(edit game: Game) {
   while game.phase is :rolling { game.beat() }
@@ -79,4 +83,28 @@ test "a new die starts with no points and no row, and the highest score is remem
   expect score >= 50 and game.points.score == score
   game.restart()
   expect game.points == Points.new() and game.high == score
+}
+
+// This is here since only these tests can give a game a long streak without playing it.
+test "a streak of 999, a score of six digits and their verdict fit the smallest screen" {
+  var game = Game.new(1, Record { best: 999, high: 999_999 }), metronome = Metronome.new()
+  for _ in 0..99_999 { game.points.win_pot() }
+  game.streak = 999
+  game.toggle_pause()
+  land(edit game)
+
+  var session = ui.Session.new((80, 23))
+  frame = session.render((edit provider) => with ui.View = edit provider {
+    view.show(edit game, edit metronome, is_unsaved: true)
+  })
+
+  expect has_phrases(frame.text(), [
+    "Score 999990",
+    "High 999999",
+    "Streak 999",
+    "Best 999",
+    "Record not saved",
+    "0 points lost.",
+    "The streak ends at 999. Press space for a new die.",
+  ])
 }
