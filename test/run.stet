@@ -20,6 +20,7 @@ fn main() {
     output: :terminal,
     rows: 24,
     columns: 80,
+    settings: [exec.EnvVar { name: "HOME", value: "." }],  // Keep away from the real record.
     input_permit: exec.any_input(),
   }
 
