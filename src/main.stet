@@ -8,7 +8,11 @@ import extra/term_ui as ui
 import ./game { Game }
 import ./keeper { Keeper, Place }
 import ./metronome { Metronome }
+import ./record
 import ./view
+
+// Nothing else writes a file, so nothing can lower a saved record.
+claim never uses files except [files.read, record.save]
 
 // Herd the spots of a tumbling die, so that the promised number is on top when it lands.
 data Options is cli.Cli {

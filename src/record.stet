@@ -34,17 +34,26 @@ pub fn save(path: Path, reached: Record) {
 
 // What to write in place of `contents`, which is none for a missing file.
 fn raised(contents: [u8]?, reached: Record) -> List<u8> {
-  // What can't be understood is never replaced.
-  claim if succeeds {
-    (if contents is some(bytes) { json.try_decode<Record>(bytes) } else { blank }) is some(before)
-      and json.try_decode<Record>(result) is some(after)
-      and is_higher_of(after.best, before.best, reached.best)
-      and is_higher_of(after.high, before.high, reached.high)
+  // Only a record is ever replaced, and by one that reads back with the higher of each number.
+  claim succeeds == any before: Record { holds(contents, before) }
+  claim every before: Record {
+    if succeeds and holds(contents, before) {
+      any after: Record {
+        json.spells(result, after)
+          and is_higher_of(after.best, before.best, reached.best)
+          and is_higher_of(after.high, before.high, reached.high)
+      }
+    }
   }
 
   saved = if contents is some(bytes) { json.decode_saved<Record>(bytes) } else { blank }
   higher = Record { best: max(saved.best, reached.best), high: max(saved.high, reached.high) }
   json.encode(higher).into_bytes()
+}
+
+spec fn holds(contents: [u8]?, saved: Record) -> Bool {
+  bytes = contents else return saved.best == 0 and saved.high == 0
+  is_utf8(json.unmarked(bytes)) and json.means_as_saved(json.unmarked(bytes), saved)
 }
 
 // The number hasn't gone down, and wasn't made up.
