@@ -41,7 +41,8 @@ None.
 - `Rolls in` counts to the next roll. It and `Lands in` are rounded up.
 - The screen fits 80 by 23 up to a streak of 999 and a score of 999999.
 - `Best` and `High` are read only at the start, so a game doesn't show what another has saved since. They're saved as soon as either grows, and a save keeps the higher of each number.
-- A missing record means 0 and 0. An empty file isn't understood, and a missing folder isn't made.
+- A missing record means 0 and 0. A file that's empty or over 4096 bytes isn't a record, and a missing folder isn't made.
+- The screen waits for a save. A save waits two seconds for another game's to end, and then counts as failed.
 - Being killed during a save leaves the old record or the new one.
 - `Record not saved` shows from the start if the record can't be read or understood, or there's no home folder for it, and otherwise from the first save that fails. Each time that `Best` or `High` grows the game tries again, and a save that works takes the notice away.
 

@@ -3,8 +3,9 @@
 The twenty-one spots on this die are alive, and you're their sheepdog. Chase them over its edges as it rolls, so that the promised number is on top when it lands. Your streak lasts until a landing is wrong.
 
     stet build
-    tmp/main            # needs a terminal of at least 80 by 23
-    tmp/main --seed 5   # the same deals for the same play
+    tmp/main                 # needs a terminal of at least 80 by 23
+    tmp/main --seed 5        # practice, with the same deals for the same play
+    tmp/main --record FILE   # keeps your record there
 
 For a first win with that seed, press right, up and up, about half a second apart, and wait for the landing.
 
@@ -31,6 +32,23 @@ Under the promise are two numbers:
 
 The advice below them compares the forecast with the promise: `Herd 1 in` if it's one short, and `Chase 1 out` if it's one over. When it's a green `Just right!`, keep still, or hold Enter, and you'll win the throw.
 
+## Calls and points
+The promise is for the landing, and your streak depends on it. A call is an optional bonus on the way there. Each stop on the path but the last has one: a number that's wanted on that stop's top face as the die rolls off it. Missing a call never ends a streak.
+
+- `»Call: 2 on snow«` is below the die, and the same cyan `»` and `«` flank that face.
+- `At the roll: 1` is how many will be there if you keep still. It starts one away from the call. When it's green, with a `✓`, keep still until the roll.
+- `Rolls in 12s` is the time that's left for the call, and `Lands in 24s` for the promise.
+- On the path, a stop gets `✓` if its call was met, and `✗` if it was missed.
+
+Calls met in a row add 10, 20, 30, 40 and then 50 each to the `Pot`. The row carries on from throw to throw, until a miss or a new die. A kept promise moves the pot, plus 10, into your `Score`, and a wrong landing loses the pot. A new die starts at a score of 0.
+
+For a first call, start with `--seed 5`. Press down twice, up four times, right four times and down twice, about half a second apart. That gives `At the roll: 2 ✓`, and the roll puts 10 in the pot. You then have twelve seconds to see to the promise, and win it.
+
+## Your record
+`Best` is your longest streak, and `High` your highest score. They're saved as soon as either grows, in `.pips-record` in your home folder, or where `--record` says. A game with `--seed` and no `--record` is practice, and neither reads nor saves. Several games can share a record.
+
+If the record can't be read, understood or written, the game leaves it alone, shows `Record not saved` and plays on.
+
 ## What's proved
 The pips and the dog:
 - There are always twenty-one pips (their type fixes that), each on a cell of its own and never on the dog's.
@@ -55,15 +73,26 @@ The forecast and the advice:
 - The advice is that all is right exactly when keeping still would keep the promise. Otherwise it's to herd in as many as would be missing, or to chase out as many as would be over.
 - Looking ahead moves neither the pips, the dog nor the die.
 
+Calls and points:
+- Every stop but the last has a call, about its top face. It's one more than keeping still would leave there if that's 2 or less, and otherwise one less, and it stays fixed until the roll.
+- If the dog keeps still, exactly the `At the roll` number is judged, so no call is met unless the dog moves or turns after it's made. A call is met exactly when that many pips are on its face after the stop's last beat. No call decides a landing.
+- Calls met in a row add 10, 20, 30, 40 and then 50 each to the pot, and only a miss or a new die starts the row over. The score grows by the pot plus 10 for each kept promise, once, and for nothing else. Every landing empties the pot, and a new die has no points.
+- The best streak and the highest score start from the record that the game is given, and rise only to a streak and a score that it reaches.
+- The countdowns are the seconds to the next roll and to the landing, rounded up.
+
+What a save writes reads back as the higher of each number, the file's or the one that it was given, and it writes nothing in place of a file that isn't a record. Nothing but a save writes a file. Getting those bytes to and from the disk is only tested.
+
 The unfolding gives each cell its own square and mirrors no face, and cells that it puts side by side really adjoin.
 
 ## What's only tested
-The proofs stop at the game's state and the unfolding's grid. They count beats and steps, and know nothing of the terminal.
+The proofs stop at the game's state, the record's bytes and the unfolding's grid. They count beats and steps, and know nothing of the terminal.
 - That each key sends the dog that way on the screen, what Space, Enter and `q` do, that capitals do the same as small letters and pasted text does nothing, and that a beat comes for each quarter of a second of rolling, however pauses or a terminal that's too small break it up.
 - All of the drawing: the pips and the dog, the colors of the glare, the faces and the cut edges, that the glare shows with few colors or none, the downhill arrows, the faces' names, the promise and the verdict, that the game's forecast and advice reach the screen in the right words and color, the time bar, and that the path which is drawn is the one that the die takes.
+- That the call, its marks on the die and the path, the points and the countdowns reach the screen, and fit it up to a streak of 999 and a score of six digits.
+- Which file holds the record, that the game starts from it and hands its own numbers to each save, that games which save at once lose nothing, that a kill leaves the old record or the new one, and when `Record not saved` shows.
 - That the pips start as on an ordinary die, that every allowed throw gets dealt, and that games differ unless they have a seed.
 - That the pips never bunch up so much that every throw lands too many.
-- That a searching player can keep a streak of eighteen on three seeds. Nothing shows that every round can be won.
+- That a searching player can keep a streak of eighteen on three seeds. Nothing shows that every round can be won, or that every call can be met.
 
 ## What's checked at run time
 Moving the pips and the die on by a beat is proved never to panic. The other proofs are about calls that return. An index, a sum or a `require` that the compiler can't settle is checked as the game runs, and if that check fails, the key or beat that caused it is undone.

@@ -350,6 +350,19 @@ test "the README's first win works" {
   expect sitting.screen().contains("4 on top, as promised.")
 }
 
+test "the README's first call works, at anything near its pace" {
+  pace = each(250ms, 400ms, 500ms, 600ms, 750ms)
+  var sitting = Sitting.new(5)
+  for key in "sswwwwddddss".chars {
+    sitting.press("{key}")
+    sitting.sleep(pace)
+  }
+
+  sitting.expect_shown(["At the roll: 2 ✓"])
+  sitting.sleep(10s)
+  sitting.expect_shown(["Pot 10"])
+}
+
 test "the promise is in reach even when most throws would land on a crowded face" {
   var sitting = Sitting.new(1_494_965)
   for keys in ["aa\raa\ra\raawww", "s\rw\rw"] { sitting.win_with(keys) }
