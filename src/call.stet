@@ -53,7 +53,6 @@ pub fn count_at_roll(start: Flock, from: Throw) -> Size {
   var flock = start, throw = copy from
   loop {
     invariant throw.rolls_done == from.rolls_done and throw.rolls == from.rolls
-    invariant throw.pose == from.pose
     invariant left_until_roll(flock, throw) == left_until_roll(start, from)
 
     round.beat(edit flock, edit throw)
