@@ -42,7 +42,7 @@ The promise is for the landing, and your streak depends on it. A call is an opti
 
 Calls met in a row add 10, 20, 30, 40 and then 50 each to the `Pot`. The row carries on from throw to throw, until a miss or a new die. A kept promise moves the pot, plus 10, into your `Score`, and a wrong landing loses the pot. A new die starts at a score of 0.
 
-For a first call, start with `--seed 5`. Press down twice, up four times, right four times and down twice, about half a second apart. That gives `At the roll: 2 ✓`, and the roll puts 10 in the pot. You then have twelve seconds to see to the promise, and win it.
+For a first call, start with `--seed 5`. Press down twice, up four times, right four times and down twice, about half a second apart. That gives `At the roll: 2 ✓`, and the roll puts 10 in the pot. You then have twelve seconds to keep the promise, which wins the pot.
 
 ## Your record
 `Best` is your longest streak, and `High` your highest score. They're saved as soon as either grows, in `.pips-record` in your home folder, or where `--record` says. A game with `--seed` and no `--record` is practice, and neither reads nor saves. Several games can share a record.
