@@ -1,7 +1,7 @@
 # Notes
 
 ## Open questions
-None.
+- Should skipped throws count toward the saved record? `--streak 15` shows `Best 15` at once, but rule 15 saves only a streak that was really reached, and a record can't be lowered again. So for now only promises kept in a row are saved: one kept from 15 shows `Best 16`, and counts as 1.
 
 ## Rules that must always hold
 1. There are always exactly twenty-one pips, each on a cell of its own.
@@ -19,6 +19,8 @@ None.
 13. If I keep still, exactly the `At the roll` number is judged, so I never meet a call without moving after it's made.
 14. My score is exactly what this streak's kept throws earned, each counted once, and no call ever decides a landing.
 15. My saved record never goes down, and holds only a streak and a score that I really reached.
+16. Every new die starts at the streak that I asked for, with no points.
+17. A throw is as hard as its streak says, whether I started at that streak or climbed to it.
 
 ## Other rules
 - A face is 5 by 5 cells. Each streak starts from an ordinary die, and after that the pips and the dog stay where they landed.
@@ -40,11 +42,12 @@ None.
 - A call is judged in its stop's last beat, after the pips slide and flee.
 - `Rolls in` counts to the next roll. It and `Lands in` are rounded up.
 - The screen fits 80 by 23 up to a streak of 999 and a score of 999999.
-- `Best` and `High` are read only at the start, so a game doesn't show what another has saved since. They're saved as soon as either grows, and a save keeps the higher of each number.
+- `Best` and `High` are read only at the start, so a game doesn't show what another has saved since. The record is saved as soon as either of its numbers grows, and a save keeps the higher of each.
+- The record's streak is the most promises kept in a row, so it leaves out the throws that `--streak` skips. A score counts in full, wherever its die started.
 - A missing record means 0 and 0. A file that's empty or over 4096 bytes isn't a record, and a missing folder isn't made.
 - The screen waits for a save. A save waits two seconds for another game's to end, and then counts as failed.
 - Being killed during a save leaves the old record or the new one.
-- `Record not saved` shows from the start if the record can't be read or understood, or there's no home folder for it, and otherwise from the first save that fails. Each time that `Best` or `High` grows the game tries again, and a save that works takes the notice away.
+- `Record not saved` shows from the start if the record can't be read or understood, or there's no home folder for it, and otherwise from the first save that fails. Each time that the record grows the game tries again, and a save that works takes the notice away.
 
 | Streak | Rolls | Seconds | Reach |
 |-|-|-|-|
