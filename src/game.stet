@@ -14,14 +14,19 @@ import ./throw { is_fresh, is_one_beat_on }
 // is either kept or broken.
 pub type Phase = waiting | rolling | kept | broken
 
+// The streak that each new die starts at. From 15 on, throws get no harder.
+pub type HeadStart = Int where 0 <= it <= 15
+
 pub type Game {
   pub readonly round: Round,
   pub readonly forecast: Forecast,  // Looking ahead at each draw would slow the keys.
   pub readonly call: Call?,
   pub readonly outcomes: List<Outcome> = [],  // One for each stop that this throw has left.
   pub readonly phase: Phase = :waiting,
-  pub readonly streak: Size = 0,
-  pub readonly best: Size = 0,
+  pub readonly head_start: HeadStart,
+  pub readonly streak: Size,
+  pub readonly best: Size,
+  pub readonly most_kept: Size,  // Promises in a row. Unlike `best`, it leaves out the head start.
   pub readonly points: Points = Points.new(),
   pub readonly high: Size = 0,
   rng: Rng,
@@ -30,7 +35,8 @@ pub type Game {
   claim (@phase is :kept | :broken) == @round.throw.has_landed()
   claim if @phase is :kept { pips_on_top(@round) == @round.promise }
   claim if @phase is :broken { pips_on_top(@round) != @round.promise }
-  claim @streak <= @best
+  claim @head_start <= @streak <= @best
+  claim every method { @head_start == old @head_start }
   // Only a new die frees the pips that are against the felt.
   claim every method except [restart] {
     felt_holds(old @round.flock, @round.flock, (old @round.throw.pose).bottom())
@@ -62,6 +68,19 @@ pub type Game {
     }
   }
   claim every method { @best == max(old @best, @streak) }
+  // The record has the most promises kept in a row. With no head start, that's the best streak.
+  claim @record().best == @most_kept and @record().high == @high
+  claim @streak - @head_start <= @most_kept <= @best
+  claim every method { @most_kept == max(old @most_kept, @streak - @head_start) }
+  claim if @head_start == 0 { @most_kept == @best }
+  // No record comes for free. It takes a kept promise to change one, and its streak never jumps.
+  claim every method {
+    if old @phase != :kept and @phase == :kept {
+      @record().best <= (old self).record().best + 1
+    } else {
+      @record() == (old self).record()
+    }
+  }
   // The call is never stale, and each roll judges one.
   claim is_current(@call, @round) and @outcomes.size == @round.throw.rolls_done
   claim every method except [beat, next_round, restart] {
@@ -87,7 +106,9 @@ pub type Game {
   } else {
     10 * calls_met(@outcomes) <= @points.pot <= 50 * calls_met(@outcomes)
   }
-  claim 10 * @streak <= @points.score <= @high
+  claim 10 * (@streak - @head_start) <= @points.score <= @high
+  // Skipped throws bring no points.
+  claim if @streak == @head_start { @points.score == 0 }
   claim every method { @high == max(old @high, @points.score) }
 
 spec fn is_on_course(open: Call?) -> Bool { open is some(made) and made.at_roll == made.wanted }
@@ -112,25 +133,32 @@ spec fn is_new_round(game: Game, flock: Flock, pose: Pose) -> Bool {
 }
 
 spec fn is_new_streak(game: Game) -> Bool {
-  game.streak == 0 and game.points == Points.new() and is_new_round(game, Flock.new(), upright)
+  game.streak == game.head_start
+    and game.points == Points.new()
+    and is_new_round(game, Flock.new(), upright)
 }
 
-pub fn Game.new(seed: u64, earlier: Record = record.blank) -> Game {
-  claim is_new_streak(result) and result.best == earlier.best and result.high == earlier.high
+pub fn Game.new(seed: u64, earlier: Record = record.blank, head_start: HeadStart = 0) -> Game {
+  claim result.head_start == head_start and is_new_streak(result)
+  claim result.best == max(earlier.best, head_start) and result.record() == earlier
 
   var rng = random.new(seed)
-  first = round.deal(edit rng, Flock.new(), upright, 0)
+  first = round.deal(edit rng, Flock.new(), upright, head_start)
   Game {
     round: first,
     forecast: first.forecast(),
     call: call.make(first),
-    best: earlier.best,
+    head_start,
+    streak: head_start,
+    best: max(earlier.best, head_start),
+    most_kept: earlier.best,
     high: earlier.high,
     rng,
   }
 }
 
-pub fn Game.record(self) -> Record { Record { best: @best, high: @high } }
+// What's to be saved. Skipped throws weren't really played, so they don't count.
+pub fn Game.record(self) -> Record { Record { best: @most_kept, high: @high } }
 
 // A step also sets a waiting die rolling.
 pub fn Game.walk_dog(edit self, toward: Face) {
@@ -216,6 +244,7 @@ pub fn Game.beat(edit self) {
     @phase = :kept
     @streak += 1
     @best = max(@best, @streak)
+    @most_kept = max(@most_kept, @streak - @head_start)
     @points.win_pot()
     @high = max(@high, @points.score)
   } else {
@@ -242,10 +271,10 @@ pub fn Game.restart(edit self) {
 
   claim is_new_streak(self) and @best == old @best
 
-  @round = round.deal(edit @rng, Flock.new(), upright, 0)
+  @round = round.deal(edit @rng, Flock.new(), upright, @head_start)
   @forecast = @round.forecast()
   (@call, @outcomes) = (call.make(@round), [])
   @phase = :waiting
-  @streak = 0
+  @streak = @head_start
   @points = Points.new()
 }

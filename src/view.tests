@@ -1,6 +1,8 @@
 import random
 import extra/tui { Color }
 import ./cube { Course, Face, neighbors }
+import ./flock { Flock }
+import ./game { HeadStart }
 import ./reading { glyphs, has_phrases, way_on_screen }
 import ./referee { Referee, at_the_roll }
 import ./round { Round }
@@ -10,8 +12,9 @@ import ./unfolding { Square, square }
 // A game on a screen with no terminal.
 type Sitting { playing: Game, session: ui.Session, metronome: Metronome = Metronome.new() }
 
-fn Sitting.new(seed: u64 = 1) -> Sitting {
-  var sitting = Sitting { playing: Game.new(seed), session: ui.Session.new((80, 24)) }
+fn Sitting.new(seed: u64 = 1, head_start: HeadStart = 0) -> Sitting {
+  playing = Game.new(seed, head_start: head_start)
+  var sitting = Sitting { playing, session: ui.Session.new((80, 24)) }
   _ = sitting.screen()
   sitting
 }
@@ -644,7 +647,8 @@ fn herd_at_random(edit playing: Game, edit rng: random.Rng) {
 test "through steps, pauses, wins and losses, the screen has the referee's calls and points" {
   set_time_limit(120s)
   seed = each(1..=12)
-  var sitting = Sitting.new(u64(seed)), rng = random.new(seed)
+  head_start = HeadStart(each(0, seed + 3))
+  var sitting = Sitting.new(u64(seed), head_start), rng = random.new(seed)
   var watching = Referee.new(sitting.playing.round)
   for _ in 0..8 {
     while not sitting.playing.round.throw.has_landed() {
@@ -662,4 +666,40 @@ test "through steps, pauses, wins and losses, the screen has the referee's calls
     watching.watch_deal(sitting.playing.round, is_new_die)
     sitting.expect_agreement(watching)
   }
+}
+
+test "a head start of 15 gives the fastest throw and no points, and so does the next die" {
+  var sitting = Sitting.new(5, head_start: 15)
+  for _ in 0..2 {
+    sitting.wait(8)
+    sitting.expect_shown(["Streak 15", "Best 15", "Score 0", "High 0", "Pot 0", "Move to start."])
+    sitting.expect_shown(["Rolls in 3s", "Lands in 15s"])
+    sitting.expect_shown(["Call: 2 on snow", "At the roll: 1", "Optional bonus: +10"])
+    dealt = sitting.playing.round
+    expect dealt.flock == Flock.new() and dealt.throw.rolls.size == 4
+
+    sitting.play(" ", 15)
+    sitting.expect_shown(["The streak ends at 15."])
+    sitting.press(" ")
+  }
+}
+
+test "the first throw has the time of the streak that it starts at" {
+  (streaks, roll, landing) =
+    each(([1, 2], 8, 24), ([3, 5], 7, 21), ([6, 9], 5, 20), ([10, 14], 4, 20))
+  var sitting = Sitting.new(5, HeadStart(streaks[each(0..2)]))
+  sitting.expect_shown(["Rolls in {roll}s", "Lands in {landing}s"])
+}
+
+test "a streak climbs from its head start, and a new die goes back to that" {
+  var sitting = Sitting.new(7, head_start: 2)
+  sitting.play("dwdw", 24)
+  expect sitting.playing.outcomes == [:missed, :missed]
+  sitting.expect_shown(["Streak 3", "Best 3", "Score 10", "High 10"])
+  sitting.press(" ")
+  sitting.expect_shown(["Lands in 21s"])
+  sitting.play(" ", 21)
+  sitting.expect_shown(["The streak ends at 3."])
+  sitting.press(" ")
+  sitting.expect_shown(["Streak 2", "Best 3", "Score 0", "High 10", "Lands in 24s"])
 }
