@@ -2,7 +2,8 @@
 import random
 import extra/tui
 import server/scenarios {
-  HostProcess, becomes_true, main_host, read_file, set_disk_fault, start_command, wait, write_file,
+  HostProcess, becomes_true, main_host, read_file, run_command, set_disk_fault, start_command, wait,
+  write_file,
 }
 import ./main
 import ./reading { has_phrases }
@@ -140,6 +141,55 @@ test "a longer streak is saved by itself" with scenarios {
     write_file("r", `{"best":0,"high":500}`)
     win_once_with_seed_5(open_game("--seed 5 --record r"))
     expect read_file("r") == `{"best":1,"high":500}`
+  })
+}
+
+test "the help gives --streak and its range" with scenarios {
+  scenarios.run(main.main, autostart: false, () => {
+    help = run_command("--help")
+    expect help.exit_code == 0
+    expect help.stdout.lines().any(line => line.contains("--streak N") and line.contains("0 to 15"))
+  })
+}
+
+test "a streak of 0 is the ordinary game" with scenarios {
+  scenarios.run(main.main, autostart: false, () => {
+    pips = open_game("--seed 5 --streak 0")
+    expect screen_of(pips) == screen_of(open_game("--seed 5"))
+    win_once_with_seed_5(pips)
+    expect_shown(pips, ["4 on top, as promised."])
+  })
+}
+
+test "a head start raises Best, but starting, losing and quitting save nothing" with scenarios {
+  arguments = each("--streak 15", "--streak 15 --record r", "--seed 5 --streak 15")
+  scenarios.run(main.main, autostart: false, settings: ["HOME=/home/fly"], () => {
+    write_file("/home/fly/.pips-record", `{"best":2,"high":30}`)
+    files = main_host().edit_disk(disk => copy disk.files)
+    pips = open_game(arguments)
+    expect_shown(pips, ["Streak 15", "Best 15", "Score 0", "Lands in 15s"])
+    play(pips, [(" ", 15)])
+    expect_shown(pips, ["The streak ends at 15."])
+    pips.type_text(" ")
+    expect_shown(pips, ["Streak 15", "Best 15", "Score 0", "Lands in 15s"])
+    expect not has_notice(pips)
+    pips.type_text("q")
+    wait(1s)
+    expect main_host().edit_disk(disk => disk.files == files)
+  })
+}
+
+test "a head start saves just what was earned, beside an ordinary game's record" with scenarios {
+  scenarios.run(main.main, autostart: false, () => {
+    ordinary = open_game("--seed 7 --record r")
+    ahead = open_game("--seed 7 --streak 2 --record r")
+    play(ahead, [("dwdw", 24)])
+    expect_shown(ahead, ["Streak 3", "Best 3", "High 10"])
+    expect read_file("r") == `{"best":1,"high":10}`
+
+    win_four_with_seed_7(ordinary)
+    expect read_file("r") == `{"best":4,"high":240}`
+    expect_shown(open_game("--streak 2 --record r"), ["Streak 2", "Best 4", "High 240"])
   })
 }
 

@@ -5,7 +5,7 @@ import screen_io { ScreenIo }
 import settings
 import terminal
 import extra/term_ui as ui
-import ./game { Game }
+import ./game { Game, HeadStart }
 import ./keeper { Keeper, Place }
 import ./metronome { Metronome }
 import ./record
@@ -16,8 +16,9 @@ claim never uses files except [files.read, record.save]
 
 // Herd the spots of a tumbling die, so that the promised number is on top when it lands.
 data Options is cli.Cli {
-  seed: u64?,         // get the same deals for the same play, as practice unless there's a --record
+  seed: u64?,  // get the same deals for the same play, as practice unless there's a --record
   record: cli.File?,  // keep the best streak and highest score here, and not in ~/.pips-record
+  streak: HeadStart = 0,  // start each new die at this streak
 }
 
 type App { playing: Game, keeper: Keeper, metronome: Metronome = Metronome.new() }
@@ -58,7 +59,7 @@ pub fn main() -> u8 {
   place = record_place(options)
   opened = Keeper.open(place)
   seed = options.seed else Random.bytes(8).load_le64(0)
-  var app = App { playing: Game.new(seed, opened.latest), keeper: opened }
+  var app = App { playing: Game.new(seed, opened.latest, options.streak), keeper: opened }
   ending = run_on_screen(edit app, place) catch e {
     return io.report(1, "pips: can't use the terminal: {e}")
   }
