@@ -6,6 +6,7 @@ The twenty-one spots on this die are alive, and you're their sheepdog. Chase the
     tmp/main                 # needs a terminal of at least 80 by 23
     tmp/main --seed 5        # practice, with the same deals for the same play
     tmp/main --record FILE   # keeps your record there
+    tmp/main --streak 15     # starts each die at this streak, from 0 to 15
 
 For a first win with that seed, press right, up and up, about half a second apart, and wait for the landing.
 
@@ -42,10 +43,15 @@ The promise is for the landing, and your streak depends on it. A call is an opti
 
 Calls met in a row add 10, 20, 30, 40 and then 50 each to the `Pot`. The row carries on from throw to throw, until a miss or a new die. A kept promise moves the pot, plus 10, into your `Score`, and a wrong landing loses the pot. A new die starts at a score of 0.
 
-For a first call, start with `--seed 5`. Press down twice, up four times, right four times and down twice, about half a second apart. That gives `At the roll: 2 ✓`, and the roll puts 10 in the pot. You then have twelve seconds to keep the promise, which wins the pot.
+A new die's first call is a hard one, and it's fine to skip it. To try it, start with `--seed 5`. Press down twice, up four times, right four times and down twice, about half a second apart. That gives `At the roll: 2 ✓`, and the roll puts 10 in the pot. You then have twelve seconds to keep the promise, which wins the pot.
+
+## Starting further along
+Throws get harder as your streak grows, up to a streak of 15. `--streak N`, with N from 0 to 15, starts every new die at that streak, and its throws are as hard as if you'd climbed there. It goes with any other option, and is 0 if you leave it out.
+
+Skipped throws bring no points. They count toward `Best` on the screen, but not toward your saved record, which takes only the promises that you kept in a row, and your score. So if you start at 15 and keep two, you see `Streak 17`, and the record counts a streak of 2.
 
 ## Your record
-`Best` is your longest streak, and `High` your highest score. They're saved as soon as either grows, in `.pips-record` in your home folder, or where `--record` says. A game with `--seed` and no `--record` is practice, and neither reads nor saves. Several games can share a record.
+`Best` is your longest streak, and `High` your highest score. Apart from skipped throws, they're saved as soon as either grows, in `.pips-record` in your home folder, or where `--record` says. A game with `--seed` and no `--record` is practice, and neither reads nor saves. Several games can share a record.
 
 If the record can't be read, understood or written, the game leaves it alone, shows `Record not saved` and plays on.
 
@@ -64,7 +70,8 @@ Time:
 - The die follows the rolls that were dealt, leans into each for just the eight beats before it, and lands after the set number of beats. Neither the rolls nor the promise change during a round.
 
 Deals and verdicts:
-- Each throw has the rolls and the time (at four beats a second) that the table in NOTES.md gives for the streak, and never doubles back.
+- Every new die starts at the streak that the game was given, with no points.
+- Each throw has the rolls and the time (at four beats a second) that the table in NOTES.md gives for the streak, whether you started there or climbed to it, and never doubles back.
 - A dog that keeps still never keeps a promise, wherever it and the pips are. The promise is within the table's reach of what would then land, unless every throw that could be dealt lands too many pips for that, and then it's 6.
 - A landing is right exactly when the pips then on top number what was promised. The streak grows by one for each, and for nothing else. Only a wrong landing ends it, and it can't go on after one. The best is the longest streak so far.
 
@@ -77,7 +84,8 @@ Calls and points:
 - Every stop but the last has a call, about its top face. It's one more than keeping still would leave there if that's 2 or less, and otherwise one less, and it stays fixed until the roll.
 - If the dog keeps still, exactly the `At the roll` number is judged, so no call is met unless the dog moves or turns after it's made. A call is met exactly when that many pips are on its face after the stop's last beat. No call decides a landing.
 - Calls met in a row add 10, 20, 30, 40 and then 50 each to the pot, and only a miss or a new die starts the row over. The score grows by the pot plus 10 for each kept promise, once, and for nothing else. Every landing empties the pot, and a new die has no points.
-- The best streak and the highest score start from the record that the game is given, and rise only to a streak and a score that it reaches.
+- The best streak and the highest score start from the record that the game is given, and rise only to a streak that it starts at or reaches, and a score that it reaches.
+- The record that the game offers for saving starts as the one that it was given, and only a kept promise changes it. It rises to the most promises kept in a row, without the skipped throws, and to the highest score.
 - The countdowns are the seconds to the next roll and to the landing, rounded up.
 
 What a save writes reads back as the higher of each number, the file's or the one that it was given, and it writes nothing in place of a file that isn't a record. Nothing but a save writes a file. Getting those bytes to and from the disk is only tested.
@@ -87,6 +95,7 @@ The unfolding gives each cell its own square and mirrors no face, and cells that
 ## What's only tested
 The proofs stop at the game's state, the record's bytes and the unfolding's grid. They count beats and steps, and know nothing of the terminal.
 - That each key sends the dog that way on the screen, what Space, Enter and `q` do, that capitals do the same as small letters and pasted text does nothing, and that a beat comes for each quarter of a second of rolling, however pauses or a terminal that's too small break it up.
+- That `--streak` reaches the game and is in `--help`, and that anything but 0 to 15 is refused.
 - All of the drawing: the pips and the dog, the colors of the glare, the faces and the cut edges, that the glare shows with few colors or none, the downhill arrows, the faces' names, the promise and the verdict, that the game's forecast and advice reach the screen in the right words and color, the time bar, and that the path which is drawn is the one that the die takes.
 - That the call, its marks on the die and the path, the points and the countdowns reach the screen, and fit it up to a streak of 999 and a score of six digits.
 - Which file holds the record, that the game starts from it and hands its own numbers to each save, that games which save at once lose nothing, that a kill leaves the old record or the new one, and when `Record not saved` shows.
