@@ -69,7 +69,6 @@ pub type Game {
   }
   claim every method { @best == max(old @best, @streak) }
   // The record has the most promises kept in a row. With no head start, that's the best streak.
-  claim @record().best == @most_kept and @record().high == @high
   claim @streak - @head_start <= @most_kept <= @best
   claim every method { @most_kept == max(old @most_kept, @streak - @head_start) }
   claim if @head_start == 0 { @most_kept == @best }
@@ -158,7 +157,11 @@ pub fn Game.new(seed: u64, earlier: Record = record.blank, head_start: HeadStart
 }
 
 // What's to be saved. Skipped throws weren't really played, so they don't count.
-pub fn Game.record(self) -> Record { Record { best: @most_kept, high: @high } }
+pub fn Game.record(self) -> Record {
+  claim result.best == @most_kept and result.high == @high
+
+  Record { best: @most_kept, high: @high }
+}
 
 // A step also sets a waiting die rolling.
 pub fn Game.walk_dog(edit self, toward: Face) {
