@@ -64,31 +64,35 @@ The pips and the dog:
 - Only pips in the glare flee, in the order that NOTES.md gives. Each takes one step: straight away if it can, or else left, or else right. It stays only if it's pinned or boxed in, and it never ends nearer to the dog.
 - Until the landing, the dog takes each step that it's given unless a pip is in the way. Nothing else moves it during a streak.
 
-Time:
-- In a beat of a rolling game, the pips slide once if it's the fourth, eighth and so on of the die's rest. Then they flee once, and the die moves on by exactly one beat.
+Time, which passes in beats, four to a second:
+- The pips slide once in every fourth beat of a stop. In every beat they then flee once, and the throw moves on by exactly one beat.
 - Nothing else moves the pips or the die during a streak, and a beat moves nothing before the start, in a pause or after the landing.
-- The die follows the rolls that were dealt, leans into each for just the eight beats before it, and lands after the set number of beats. Neither the rolls nor the promise change during a round.
+- The die follows the rolls that were dealt, leans into each for just the eight beats before it, and lands after the set number of beats. Neither the rolls nor the promise change during a throw.
 
 Deals and verdicts:
 - Every new die starts at the streak that the game was given, with no points.
-- Each throw has the rolls and the time (at four beats a second) that the table in NOTES.md gives for the streak, whether you started there or climbed to it, and never doubles back.
-- A dog that keeps still never keeps a promise, wherever it and the pips are. The promise is within the table's reach of what would then land, unless every throw that could be dealt lands too many pips for that, and then it's 6.
-- A landing is right exactly when the pips then on top number what was promised. The streak grows by one for each, and for nothing else. Only a wrong landing ends it, and it can't go on after one. The best is the longest streak so far.
+- Each throw has the rolls and the time that the table in NOTES.md gives for the streak, whether you started there or climbed to it, and never doubles back.
+- A dog that keeps still for a whole throw never keeps the promise, wherever it and the pips are.
+- At the deal, the promise differs from the forecast by no more than that table's Reach. If every throw that could be dealt lands too many pips for that, the promise is 6.
+- A landing is right exactly when the pips then on top number what was promised. The streak grows by one for each right landing, and for nothing else. A wrong landing ends it, and nothing else does.
 
 The forecast and the advice:
 - If the dog keeps still from any moment on, exactly the forecast lands on top. During a throw only a step can change it, and after the landing it's the number that landed.
-- The advice is that all is right exactly when keeping still would keep the promise. Otherwise it's to herd in as many as would be missing, or to chase out as many as would be over.
+- The advice approves exactly when keeping still would keep the promise. Otherwise it says to herd in as many as would be missing, or to chase out as many as would be over.
 - Looking ahead moves neither the pips, the dog nor the die.
 
 Calls and points:
 - Every stop but the last has a call, about its top face. It's one more than keeping still would leave there if that's 2 or less, and otherwise one less, and it stays fixed until the roll.
-- If the dog keeps still, exactly the `At the roll` number is judged, so no call is met unless the dog moves or turns after it's made. A call is met exactly when that many pips are on its face after the stop's last beat. No call decides a landing.
+- If the dog keeps still, exactly the `At the roll` number is judged, so no call is met unless the dog moves or turns after it's made.
+- A call is met exactly when the called number of pips are on its face after the stop's last beat. No call decides a landing.
 - Calls met in a row add 10, 20, 30, 40 and then 50 each to the pot, and only a miss or a new die starts the row over. The score grows by the pot plus 10 for each kept promise, once, and for nothing else. Every landing empties the pot, and a new die has no points.
-- The best streak and the highest score start from the record that the game is given, and rise only to a streak that it starts at or reaches, and a score that it reaches.
-- The record that the game offers for saving starts as the one that it was given, and only a kept promise changes it. It rises to the most promises kept in a row, without the skipped throws, and to the highest score.
 - The countdowns are the seconds to the next roll and to the landing, rounded up.
 
-What a save writes reads back as the higher of each number, the file's or the one that it was given, and it writes nothing in place of a file that isn't a record. Nothing but a save writes a file. Getting those bytes to and from the disk is only tested.
+The record:
+- `Best` and `High` are the longest streak and the highest score so far, counting the record that the game began with. `Best` counts skipped throws too.
+- Only a kept promise changes the record that's to be saved. It rises to the most promises kept in a row, without the skipped throws, and to the highest score.
+- The text that's prepared for a save has the higher of each number, the file's or the game's. None is prepared if the file isn't a record. Reading the file, and writing that text to it, are only tested.
+- Nothing but a save writes a file.
 
 The unfolding gives each cell its own square and mirrors no face, and cells that it puts side by side really adjoin.
 
@@ -101,7 +105,7 @@ The proofs stop at the game's state, the record's bytes and the unfolding's grid
 - Which file holds the record, that the game starts from it and hands its own numbers to each save, that games which save at once lose nothing, that a kill leaves the old record or the new one, and when `Record not saved` shows.
 - That the pips start as on an ordinary die, that every allowed throw gets dealt, and that games differ unless they have a seed.
 - That the pips never bunch up so much that every throw lands too many.
-- That a searching player can keep a streak of eighteen on three seeds. Nothing shows that every round can be won, or that every call can be met.
+- That a searching player can keep a streak of eighteen on three seeds. Nothing shows that every throw can be won, or that every call can be met.
 
 ## What's checked at run time
 Moving the pips and the die on by a beat is proved never to panic. The other proofs are about calls that return. An index, a sum or a `require` that the compiler can't settle is checked as the game runs, and if that check fails, the key or beat that caused it is undone.
