@@ -1,7 +1,7 @@
 # Notes
 
 ## Open questions
-- Should skipped throws count toward the saved record? `--streak 15` shows `Best 15` at once, but rule 15 saves only a streak that was really reached, and a record can't be lowered again. So for now only promises kept in a row are saved: one kept from 15 shows `Best 16`, and counts as 1.
+None.
 
 ## Rules that must always hold
 1. There are always exactly twenty-one pips, each on a cell of its own.

@@ -53,6 +53,8 @@ Skipped throws bring no points. They count toward `Best` on the screen, but not 
 ## Your record
 `Best` is your longest streak, and `High` your highest score. Apart from skipped throws, they're saved as soon as either grows, in `.pips-record` in your home folder, or where `--record` says. A game with `--seed` and no `--record` is practice, and neither reads nor saves. Several games can share a record.
 
+Pausing is free, however often you do it, and a record that's set with pauses counts.
+
 If the record can't be read, understood or written, the game leaves it alone, shows `Record not saved` and plays on.
 
 ## What's proved
