@@ -1,35 +1,12 @@
 // These tests run copies of the real main on a simulated machine, where they share a disk.
 import random
-import extra/tui
 import server/scenarios {
-  HostProcess, becomes_true, main_host, read_file, run_command, set_disk_fault, start_command, wait,
-  write_file,
+  HostProcess, main_host, read_file, run_command, set_disk_fault, wait, write_file,
 }
+import ./driving { expect_shown, open_game, play, screen_of }
 import ./main
-import ./reading { has_phrases }
-
-fn screen_of(pips: HostProcess) -> Text {
-  var pane = tui.Pane.new(80, 24, 0)
-  _ = pane.push(pips.terminal_output().bytes)
-  pane.frame(0).text()
-}
-
-fn expect_shown(pips: HostProcess, phrases: [Text]) {
-  expect becomes_true(5s, () => has_phrases(screen_of(pips), phrases))
-}
 
 fn has_notice(pips: HostProcess) -> Bool { screen_of(pips).contains("Record not saved") }
-
-fn open_game(arguments: Str) -> HostProcess {
-  pips = start_command(arguments, has_terminal: true)
-  expect_shown(pips, ["Move to start."])
-  pips
-}
-
-// Types each run of keys, and then that many presses of Enter, all in one go.
-fn play(pips: HostProcess, moves: [(Str, Size)]) {
-  pips.type_text(moves.map(((keys, seconds)) => keys + "\r".repeat(seconds)).join(""))
-}
 
 fn win_once_with_seed_5(pips: HostProcess) {
   play(pips, [("waaw", 24)])
