@@ -73,3 +73,99 @@ test "an unfinished key is forgotten" with scenarios {
     expect dog_offset(pips) == (-1, 0)
   })
 }
+
+// What terminals send after an Esc, and the one-byte key that does the same, if any does.
+const escape_keys: List<(Text, Text)> = [
+  ("[A", "w"),
+  ("[B", "s"),
+  ("[C", "d"),
+  ("[D", "a"),
+  ("OA", "w"),
+  ("OB", "s"),
+  ("OC", "d"),
+  ("OD", "a"),
+  ("[1;1A", "w"),
+  ("OM", "\r"),
+  ("[H", ""),
+  ("OH", ""),
+  ("[3~", ""),
+  ("OQ", ""),
+  ("OS", ""),
+  ("[15~", ""),
+  ("[1;5A", ""),
+  ("[1;2Q", ""),
+  ("O5Q", ""),
+  ("O1;2S", ""),
+  ("[[A", ""),
+  ("[[D", ""),
+  ("[a", ""),
+  ("Od", ""),
+  ("Oq", ""),
+  ("[200~wq\x1b[A\x1b[201~", ""),
+]
+
+// What came before a key, and should make no difference to it.
+type LeadIn = nothing | lone_escape | unfinished_key(u8)
+
+// The time between two bytes of a key.
+table Gap  | time: Duration {
+  together | 0s
+  brief    | 20ms
+  slow     | 100ms
+  longest  | 500ms
+}
+
+type Stroke { lead_in: LeadIn, key: u8, gaps: [Gap; 5] }
+
+// Sends the bytes with these gaps between them, over and over.
+fn send_apart(pips: HostProcess, bytes: [u8], gaps: [Gap]) {
+  var start = 0
+  for end in 1..bytes.size {
+    gap = gaps[(end - 1) % gaps.size]
+    if gap is :together { continue }
+    pips.type_bytes(bytes[start..end])
+    wait(gap.time)
+    start = end
+  }
+
+  pips.type_bytes(bytes[start..])
+}
+
+test "however keys are broken up, the game goes just as it does for their plain letters" (
+  strokes: [Stroke; 8],
+) with scenarios {
+  set_time_limit(120s)
+  scenarios.run(main.main, autostart: false, () => {
+    (slow, plain) = (open_game("--seed 5"), open_game("--seed 5"))
+    for Stroke { lead_in, key, gaps } in strokes {
+      match lead_in {
+        :nothing => {}
+        :lone_escape => type_with_gaps(slow, "\x1b", 0s)
+        :unfinished_key(which) => {
+          type_with_gaps(slow, ["\x1b[", "\x1bO", "\x1b[1;", "\x1b[[", "\x1b"][which % 5], 0s)
+          wait(990ms)
+        }
+      }
+
+      (rest, letter) = escape_keys[key % escape_keys.size]
+      send_apart(slow, "\x1b{rest}", gaps)
+      plain.type_text(letter)
+      wait(7ms)
+      expect slow.exit_code() is none and screen_of(slow) == screen_of(plain)
+    }
+  })
+}
+
+test "no key does anything else for having each of its bytes come half a second late"
+    with scenarios {
+  set_time_limit(120s)
+  scenarios.run(main.main, autostart: false, () => {
+    (slow, plain) = (open_game("--seed 5"), open_game("--seed 5"))
+    for (rest, letter) in escape_keys {
+      send_apart(slow, "\x1b{rest}", [:longest])
+      plain.type_text(letter)
+      wait(7ms)
+      expect slow.exit_code() is none and screen_of(slow) == screen_of(plain)
+    }
+  })
+}
