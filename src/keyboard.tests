@@ -1,6 +1,6 @@
 // These tests type at the real main, on a simulated machine whose link is slow.
-import server/scenarios { HostProcess, wait }
-import ./driving { open_game, screen_of }
+import server/scenarios { HostProcess, set_disk_fault, wait }
+import ./driving { expect_shown, open_game, screen_of }
 import ./main
 
 // Types the keys, with this gap for each `|`, and gives the game a moment to draw.
@@ -167,5 +167,57 @@ test "no key does anything else for having each of its bytes come half a second 
       wait(7ms)
       expect slow.exit_code() is none and screen_of(slow) == screen_of(plain)
     }
+  })
+}
+
+test "a key stays whole if a slow save comes between its pieces" with scenarios {
+  scenarios.run(main.main, autostart: false, () => {
+    pips = open_game("--seed 5 --record r")
+    set_disk_fault(:slow(2s))
+    type_with_gaps(pips, "waaw" + "\r".repeat(24) + "\x1b|OQ", 100ms)
+    wait(10s)
+    expect pips.exit_code() is none
+    expect_shown(pips, ["Streak 1"])
+  })
+}
+
+test "an Alt key does nothing, and neither it nor Esc swallows or delays the next key"
+    with scenarios {
+  set_time_limit(120s)
+  scenarios.run(main.main, autostart: false, () => {
+    pips = open_game("--seed 5")
+    for after_escape in ["", "\x1b", "w", "q", "]", "P", "_", "\r"] {
+      for (key, offset) in [("s", (0, 1)), ("W", (0, 0))] {
+        type_with_gaps(pips, "\x1b{after_escape}|{key} ", 5ms)
+        expect dog_offset(pips) == offset
+      }
+    }
+  })
+}
+
+test "Ctrl-C works in the middle of a key" with scenarios {
+  front = each("\x1b", "\x1b[", "\x1bO", "\x1b[1;")
+  scenarios.run(main.main, autostart: false, () => {
+    pips = open_game("--seed 5")
+    type_with_gaps(pips, "{front}|\x03", 100ms)
+    expect pips.exit_code() == 130
+  })
+}
+
+test "a paste is ignored however long it stalls, and then the keys work" with scenarios {
+  scenarios.run(main.main, autostart: false, () => {
+    pips = open_game("--seed 5")
+    type_with_gaps(pips, "\x1b[200~a|q\x1b|q\x1b|[20|1~w", 2s)
+    expect dog_offset(pips) == (0, -1) and pips.exit_code() is none
+  })
+}
+
+test "the end of the input ends the game, after the keys that came before it" with scenarios {
+  (keys, exit_code) = each(("wq", 0), ("w\x1b[", 130))
+  scenarios.run(main.main, autostart: false, () => {
+    pips = open_game("--seed 5")
+    pips.type_text(keys)
+    pips.close_input()
+    expect pips.wait_for_exit(1s) == exit_code
   })
 }

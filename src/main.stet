@@ -7,6 +7,7 @@ import terminal
 import extra/term_ui as ui
 import ./game { Game, HeadStart }
 import ./keeper { Keeper, Place }
+import ./keyboard
 import ./metronome { Metronome }
 import ./record
 import ./view
@@ -29,7 +30,7 @@ const time_to_stop = 5s
 // Takes over the terminal, runs the view until it ends, and then puts the terminal back.
 fn run_on_screen(edit app: App, place: Place) -> ui.Ending {
   (ending, received) = terminal.full_screen(time_to_stop, screen => with ScreenIo = screen.io() {
-    ui.run(
+    keyboard.run(
       edit app,
       ui.Options { uses_mouse: false },
       (edit draft, edit provider) => with ui.View = edit provider {
