@@ -1,7 +1,8 @@
 // These tests run copies of the real main on a simulated machine, where they share a disk.
+import io
 import random
 import server/scenarios {
-  HostProcess, main_host, read_file, run_command, set_disk_fault, wait, write_file,
+  HostProcess, main_host, read_file, remove_file, run_command, set_disk_fault, wait, write_file,
 }
 import ./driving { expect_shown, open_game, play, screen_of }
 import ./main
@@ -179,5 +180,89 @@ test "a kill, a power cut or a bad disk at a landing leaves the old record or th
     play(pips, [("asswwa", 12), ("ddddw", 11)])
     simulate(() => wait(2s))
     expect read_file("r") is some(`{"best":1,"high":10}` | `{"best":1,"high":20}`)
+  })
+}
+
+fn move_folder(from: Path, to: Path) {
+  main_host().run_function(() => io.rename(from, to) catch e { panic("it can't be moved: {e}") })
+}
+
+fn open_with_empty_folder(arguments: Str) -> HostProcess {
+  main_host().edit_disk(disk => { disk.folders["m"] = true })
+  open_game("{arguments} --record m/r")
+}
+
+// Starts with an empty folder `m`, moves it to `away`, and then sets a record that can't be saved.
+fn win_with_folder_away() -> HostProcess {
+  pips = open_with_empty_folder("--seed 5")
+  move_folder("m", "away")
+  win_once_with_seed_5(pips)
+  expect has_notice(pips)
+  pips
+}
+
+fn quit(pips: HostProcess) {
+  pips.type_text("q")
+  expect pips.wait_for_exit(5s) == 0
+}
+
+test "a save that failed is tried again on leaving" with scenarios {
+  (key, exit_code) = each(("q", 0), ("\x03", 130))
+  scenarios.run(main.main, autostart: false, () => {
+    pips = win_with_folder_away()
+    move_folder("away", "m")
+    pips.type_text(key)
+    expect pips.wait_for_exit(5s) == exit_code
+    expect read_file("m/r") == `{"best":1,"high":10}`
+    expect_shown(open_game("--seed 5 --record m/r"), ["Best 1", "High 10"])
+  })
+}
+
+test "a save that failed is tried again at a wrong landing, which ends the notice" with scenarios {
+  scenarios.run(main.main, autostart: false, () => {
+    pips = win_with_folder_away()
+    move_folder("away", "m")
+    play(pips, [("  ", 24)])
+    expect_shown(pips, ["5 on top, not 6."])
+    expect not has_notice(pips) and read_file("m/r") == `{"best":1,"high":10}`
+  })
+}
+
+test "a try on leaving makes no folder, and its failure doesn't change the exit status"
+    with scenarios {
+  (key, exit_code) = each(("q", 0), ("\x03", 130))
+  scenarios.run(main.main, autostart: false, () => {
+    pips = win_with_folder_away()
+    pips.type_text(key)
+    expect pips.wait_for_exit(5s) == exit_code
+    expect not main_host().edit_disk(disk => disk.is_folder("m"))
+  })
+}
+
+test "a try on leaving keeps the higher of each number, and leaves another kind of file alone"
+    with scenarios {
+  (found, left) = each(("hello", "hello"), (`{"best":3,"high":0}`, `{"best":3,"high":10}`))
+  scenarios.run(main.main, autostart: false, () => {
+    pips = win_with_folder_away()
+    move_folder("away", "m")
+    write_file("m/r", found)
+    quit(pips)
+    expect read_file("m/r") == left
+  })
+}
+
+test "with nothing new to save, neither a landing nor leaving writes, even under the notice"
+    with scenarios {
+  starts_with_notice = each(false, true)
+  scenarios.run(main.main, autostart: false, () => {
+    if starts_with_notice { write_file("m/r", "hello") }
+    pips = open_with_empty_folder("--seed 5 --streak 15")
+    if starts_with_notice { remove_file("m/r") }
+    changes = main_host().edit_disk(disk => disk.changes_tried)
+    play(pips, [(" ", 15)])
+    expect_shown(pips, ["The streak ends at 15."])
+    expect has_notice(pips) == starts_with_notice
+    quit(pips)
+    expect read_file("m/r") is none and main_host().edit_disk(disk => disk.changes_tried) == changes
   })
 }
