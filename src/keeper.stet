@@ -24,6 +24,9 @@ pub fn Keeper.keep(edit self, place: Place, reached: Record) {
     record.save never called
   }
 
+  // The keeper stops trying to save a record only once a save of it has worked.
+  claim if place is :file(_) and @latest != old @latest { record.save returned _ }
+
   if reached == @latest { return }
   @latest = reached
   :file(path) = place else return

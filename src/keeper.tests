@@ -266,3 +266,39 @@ test "with nothing new to save, neither a landing nor leaving writes, even under
     expect read_file("m/r") is none and main_host().edit_disk(disk => disk.changes_tried) == changes
   })
 }
+
+// Runs `act`, and waits for any save to end. In an outage, the record's folder is away meanwhile.
+fn during(is_outage: Bool, act: fn()) {
+  if is_outage { move_folder("m", "away") }
+  act()
+  wait(100ms)
+  if is_outage { move_folder("away", "m") }
+}
+
+test "whatever failed before, each landing or leaving that can save leaves all that was reached"
+    with scenarios {
+  set_time_limit(120s)
+  outages = List.filled_by(5, _ => each(false, true))
+  scenarios.run(main.main, autostart: false, () => {
+    pips = open_with_empty_folder("--seed 7")
+    var saved: Text? = none
+
+    // Two wins and two losses, each with the record that's been reached when it lands.
+    throws: List<(List<(Str, Size)>, Str)> = [
+      ([("asswwa", 12), ("ddddw", 12)], `{"best":1,"high":20}`),
+      ([(" aasa", 8), ("ww", 16)], `{"best":2,"high":80}`),
+      ([("  ", 24)], `{"best":2,"high":80}`),
+      ([("  ", 24)], `{"best":2,"high":80}`),
+    ]
+
+    for at, (moves, reached) in throws {
+      during(outages[at], () => play(pips, moves))
+      if not outages[at] { saved = reached }
+      expect read_file("m/r") == saved and has_notice(pips) == (saved != reached)
+    }
+
+    during(outages[4], () => quit(pips))
+    if not outages[4] { saved = `{"best":2,"high":80}` }
+    expect read_file("m/r") == saved
+  })
+}
