@@ -22,6 +22,7 @@ None.
 16. Every new die starts at the streak that I asked for, with no points.
 17. A throw is as hard as its streak says, whether I started at that streak or climbed to it.
 18. A key that arrives in pieces, each within half a second of the one before, does exactly what it does whole.
+19. If my record can be saved when I quit, it holds at least what I reached.
 
 ## Other rules
 - A face is 5 by 5 cells. Each streak starts from an ordinary die, and after that the pips and the dog stay where they landed.
@@ -50,7 +51,9 @@ None.
 - A missing record means 0 and 0. A file that's empty or over 4096 bytes isn't a record, and a missing folder isn't made.
 - The screen waits for a save. A save waits two seconds for another game's to end, and then counts as failed.
 - Being killed during a save leaves the old record or the new one.
-- `Record not saved` shows from the start if the record can't be read or understood, or there's no home folder for it, and otherwise from the first save that fails. Each time that the record grows the game tries again, and a save that works takes the notice away.
+- `Record not saved` shows from the start if the record can't be read or understood, or there's no home folder for it, and otherwise from the first save that fails. A save that works takes the notice away.
+- A hangup or SIGTERM also gives a failed save its last try, as `q` does.
+- A game has something new to save only if it has beaten what it read at the start, and what it has saved since. So it doesn't put back a record that was deleted after a good save.
 
 | Streak | Rolls | Seconds | Reach |
 |-|-|-|-|

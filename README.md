@@ -57,7 +57,7 @@ Skipped throws bring no points. They count toward `Best` on the screen, but not 
 
 Pausing is free, however often you do it, and a record that's set with pauses counts.
 
-If the record can't be read, understood or written, the game leaves it alone, shows `Record not saved` and plays on.
+If the record can't be read, understood or written, the game leaves it alone, shows `Record not saved` and plays on. A save that failed is tried again at each later landing, right or wrong, and once more when you leave. A try that works takes the notice away, and one that fails on leaving doesn't change the exit status. A game that has nothing new to save writes nothing.
 
 ## What's proved
 The pips and the dog:
@@ -96,6 +96,7 @@ The record:
 - `Best` and `High` are the longest streak and the highest score so far, counting the record that the game began with. `Best` counts skipped throws too.
 - Only a kept promise changes the record that's to be saved. It rises to the most promises kept in a row, without the skipped throws, and to the highest score.
 - The text that's prepared for a save has the higher of each number, the file's or the game's. None is prepared if the file isn't a record. Reading the file, and writing that text to it, are only tested.
+- A record counts as saved only once a save of it has worked. Until then, each chance to save it is taken, and a game with nothing new makes no save. That each landing and leaving gives that chance is only tested.
 - Nothing but a save writes a file.
 
 The unfolding gives each cell its own square and mirrors no face, and cells that it puts side by side really adjoin.

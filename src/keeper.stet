@@ -1,35 +1,38 @@
-// Saves a sitting's record whenever it grows. Trouble with the file never stops the game.
+// Remembers how much of a sitting's record is saved. Trouble with the file never stops the game.
 import ./record { Record }
 
 // Where the record is kept. It's `homeless` if it belongs in the home folder and there isn't one.
 pub type Place = file(Path) | practice | homeless
 
 pub type Keeper {
-  pub readonly latest: Record,  // What was read at the start, or else last given to be saved.
+  pub readonly saved: Record,  // What was read at the start, or else given to the last good save.
   pub readonly is_unsaved: Bool,
 }
 
 pub fn Keeper.open(place: Place) -> Keeper {
-  :file(path) = place else return Keeper { latest: record.blank, is_unsaved: place is :homeless }
-  latest = record.load(path) catch _ { return Keeper { latest: record.blank, is_unsaved: true } }
-  Keeper { latest, is_unsaved: false }
+  :file(path) = place else return Keeper { saved: record.blank, is_unsaved: place is :homeless }
+  saved = record.load(path) catch _ { return Keeper { saved: record.blank, is_unsaved: true } }
+  Keeper { saved, is_unsaved: false }
 }
 
-// Call this in every pass of the view. A save that fails isn't tried again until the record grows.
+// Tries to save `reached` if there's anything new in it. Call this at each landing and on leaving.
 pub fn Keeper.keep(edit self, place: Place, reached: Record) {
-  claim before record.save(_, saved) { saved == reached }
-  claim if place is :file(_) and reached != old @latest {
-    record.save called
+  claim before record.save(_, given) { given == reached }
+  claim if place is :file(_) and reached != old @saved {
+    record.save called and @is_unsaved != (record.save returned _)
   } else {
-    record.save never called
+    record.save never called and @is_unsaved == old @is_unsaved
   }
 
   // The keeper stops trying to save a record only once a save of it has worked.
-  claim if place is :file(_) and @latest != old @latest { record.save returned _ }
+  claim @saved == if record.save returned _ { reached } else { old @saved }
 
-  if reached == @latest { return }
-  @latest = reached
+  if reached == @saved { return }
   :file(path) = place else return
-  @is_unsaved = false
-  record.save(path, reached) catch _ { @is_unsaved = true }
+  record.save(path, reached) catch _ {
+    @is_unsaved = true
+    return
+  }
+
+  (@saved, @is_unsaved) = (reached, false)
 }

@@ -1,6 +1,7 @@
 // These tests run copies of the real main on a simulated machine, where they share a disk.
 import io
 import random
+import unix
 import server/scenarios {
   HostProcess, main_host, read_file, remove_file, run_command, set_disk_fault, wait, write_file,
 }
@@ -300,5 +301,44 @@ test "whatever failed before, each landing or leaving that can save leaves all t
     during(outages[4], () => quit(pips))
     if not outages[4] { saved = `{"best":2,"high":80}` }
     expect read_file("m/r") == saved
+  })
+}
+
+test "a save that failed is tried again when a signal ends the game" with scenarios {
+  signal: unix.SignalKind = each(:hup, :term)
+  scenarios.run(main.main, autostart: false, () => {
+    pips = win_with_folder_away()
+    move_folder("away", "m")
+    pips.signal(signal)
+    expect pips.wait_for_exit(5s) == 128 + signal.number
+    expect read_file("m/r") == `{"best":1,"high":10}`
+  })
+}
+
+test "a save that failed is tried again when the clock lands the die, and not before"
+    with scenarios {
+  scenarios.run(main.main, autostart: false, () => {
+    pips = win_with_folder_away()
+    move_folder("away", "m")
+    play(pips, [("\r  ", 22)])
+    wait(1s)
+    expect has_notice(pips) and read_file("m/r") is none
+    expect_shown(pips, ["5 on top, not 6."])
+    expect not has_notice(pips) and read_file("m/r") == `{"best":1,"high":10}`
+  })
+}
+
+test "games that leave at the same time each save what they couldn't before" with scenarios {
+  scenarios.run(main.main, autostart: false, () => {
+    write_file("m/r", `{"best":0,"high":5}`)
+    (higher, lower) = (open_game("--seed 7 --record m/r"), open_game("--seed 5 --record m/r"))
+    during(is_outage: true, () => {
+      win_four_with_seed_7(higher)
+      win_once_with_seed_5(lower)
+    })
+
+    for pips in [higher, lower] { pips.type_text("q") }
+    for pips in [higher, lower] { expect pips.wait_for_exit(5s) == 0 }
+    expect read_file("m/r") == `{"best":4,"high":240}`
   })
 }

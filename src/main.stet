@@ -30,17 +30,24 @@ const time_to_stop = 5s
 // Takes over the terminal, runs the view until it ends, and then puts the terminal back.
 fn run_on_screen(edit app: App, place: Place) -> ui.Ending {
   (ending, received) = terminal.full_screen(time_to_stop, screen => with ScreenIo = screen.io() {
-    keyboard.run(
+    left_by = keyboard.run(
       edit app,
       ui.Options { uses_mouse: false },
       (edit draft, edit provider) => with ui.View = edit provider {
+        was_in_play = not draft.playing.round.throw.has_landed()
         view.show(edit draft.playing, edit draft.metronome, draft.keeper.is_unsaved)
 
         // A record grows only at a landing, when the clock has stopped, so the screen can wait for
         // the save. It then never shows a record that a kill would lose.
-        draft.keeper.keep(place, draft.playing.record())
+        if was_in_play and draft.playing.round.throw.has_landed() {
+          draft.keeper.keep(place, draft.playing.record())
+        }
       },
     )
+
+    // The keys are still raw here, so a second Ctrl-C can't cut this last try short.
+    as_cleanup(() => app.keeper.keep(place, app.playing.record()))
+    left_by
   })
 
   // If a signal stopped the program, it exits by that signal once main has returned.
@@ -60,7 +67,7 @@ pub fn main() -> u8 {
   place = record_place(options)
   opened = Keeper.open(place)
   seed = options.seed else Random.bytes(8).load_le64(0)
-  var app = App { playing: Game.new(seed, opened.latest, options.streak), keeper: opened }
+  var app = App { playing: Game.new(seed, opened.saved, options.streak), keeper: opened }
   ending = run_on_screen(edit app, place) catch e {
     return io.report(1, "pips: can't use the terminal: {e}")
   }
