@@ -1,0 +1,30 @@
+// These tests read the colors that the real main sends to each kind of terminal.
+import server/scenarios
+import ./driving { expect_shown, frame_of, open_game, play }
+import ./main
+import ./reading { glyphs }
+
+test "with sixteen colors, the edge that leads to plum has plum's own tint" with scenarios {
+  scenarios.run(main.main, autostart: false, settings: [each("TERM=xterm", "TERM=linux")], () => {
+    pips = open_game("--seed 5")
+    opening = glyphs(frame_of(pips))
+
+    // These are the middles of the faces. Plum is against the felt, at the top of the cross.
+    [mint, sky, rose, sand, snow, felt_now] = [
+      (10, 4),
+      (10, 16),
+      (10, 28),
+      (10, 40),
+      (16, 16),
+      (4, 16),
+    ].map(((row, column)) => opening[row][column].style.background) else panic("there are six")
+    above_mint = opening[7][10]
+    expect above_mint.char == '╍' and above_mint.style.color != sky
+
+    play(pips, [(" ", 24)])
+    expect_shown(pips, ["Landed"])
+    plum = glyphs(frame_of(pips))[4][16].style.background
+    expect plum == above_mint.style.color
+    expect Set.of([snow, plum, rose, mint, sky, sand, felt_now]).size == 7
+  })
+}
