@@ -1,4 +1,6 @@
-// These tests read the colors that the real main sends to each kind of terminal.
+// These tests read the colors that each kind of terminal is sent.
+import colors { ColorSupport }
+import extra/tui { Run }
 import server/scenarios
 import ./driving { expect_shown, frame_of, open_game, play }
 import ./main
@@ -27,4 +29,30 @@ test "with sixteen colors, the edge that leads to plum has plum's own tint" with
     expect plum == above_mint.style.color
     expect Set.of([snow, plum, rose, mint, sky, sand, felt_now]).size == 7
   })
+}
+
+// The library sends the nearest color that the terminal has, so two may come out as one.
+fn as_sent(color: Color, support: ColorSupport) -> Text {
+  tui.format_runs([Run { text: " ", style: Style { background: color } }], support)
+}
+
+test "with sixteen colors or more, no two faces share a tint, and none has the felt's" {
+  support: ColorSupport = each(:ansi16, :ansi256, :true_color)
+  grounds = Face.all.map(tint) + [felt]
+  expect Set.of(grounds.map(ground => as_sent(ground, support))).size == 7
+}
+
+test "with sixteen colors or more, the pips, the dog and the glare's marks show on every face" {
+  support: ColorSupport = each(:ansi16, :ansi256, :true_color)
+  ground = tint(each(Face.all))
+  for (mark, behind) in [
+    (ink, ground),
+    (faint_ink, ground),
+    (dog.background, ground),
+    (dog.color, dog.background),
+    (alarm, glare),
+    (faint_ink, glare),
+  ] {
+    expect as_sent(mark, support) != as_sent(behind, support)
+  }
 }

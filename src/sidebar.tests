@@ -118,3 +118,14 @@ test "a forecast of two digits fits, and so does its advice" {
   shown = drawn(Round { flock: Flock.new(), throw, promise: 1 }).text()
   expect shown.contains("If you stay: 11\n") and shown.contains("Chase 10 out\n")
 }
+
+test "the promise's picture has the tint of the face that will land on top" (
+  seed: u32,
+  pose: Pose,
+) {
+  current = round_in_play(seed, pose)
+  tint = palette.tint(current.throw.landing().top)
+  for line in glyphs(drawn(current))[1..4] {
+    expect line[..7].all(glyph => glyph.style.background == tint)
+  }
+}
