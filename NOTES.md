@@ -23,6 +23,7 @@ None.
 17. A throw is as hard as its streak says, whether I started at that streak or climbed to it.
 18. A key that arrives in pieces, each within half a second of the one before, does exactly what it does whole.
 19. If my record can be saved when I quit, it holds at least what I reached.
+20. With 16 colors or more, no two faces share a tint.
 
 ## Other rules
 - A face is 5 by 5 cells. Each streak starts from an ordinary die, and after that the pips and the dog stay where they landed.
@@ -40,6 +41,7 @@ None.
 - Text that the terminal marks as pasted is ignored.
 - An unfinished key is forgotten three quarters of a second after its last piece.
 - Esc and a letter that arrive together are how a terminal sends Alt and that letter, so they do nothing. If they arrive apart, however briefly, the letter counts as typed.
+- With 16 colors, snow is white, plum magenta, rose red, mint green, sky blue and sand yellow, all bright, and the felt is dark green. The glare is sand's yellow, so there only its marks show it.
 - The game stands still while the terminal is too small.
 - A throw's first call is made at the deal, and each later one right after the roll that begins its stop. It then stays fixed.
 - A call is one more than would be on its face at the roll if the dog kept still, if that's 2 or less. Otherwise it's one less, even if that's over 6. Nothing checks that it can be met.

@@ -1,4 +1,3 @@
-import colors { ColorSupport }
 import extra/tui { Run, format_runs }
 import ./call
 import ./cube { Course, neighbors }
@@ -31,7 +30,7 @@ test "an ordinary die, unfolded for one roll to the east" {
                  ╏← · ← · ← ╏
                   sand╍╍╍╍╍╍
     """
-  expect draw(current).text().trim_end() == picture
+  expect draw(current, :ansi256).text().trim_end() == picture
 }
 
 test "all twenty-one pips are drawn in their places, wherever the dog goes" (
@@ -45,7 +44,7 @@ test "all twenty-one pips are drawn in their places, wherever the dog goes" (
   }
 
   Round { flock, throw, .. } = playing.round
-  picture = draw(playing.round).text()
+  picture = draw(playing.round, :ansi256).text()
   expect picture.count("●") + picture.count("○") == 21 and picture.count("@") == 1
   for cell in flock.pips {
     at = square(throw.landing(), cell)
@@ -63,18 +62,22 @@ fn halves(picture: [List<Glyph>], at: Square) -> List<Glyph> {
   picture[at.row][2 * at.column..2 * at.column + 2]
 }
 
-test "no two of the faces, the felt, the glare and the dog have the same color" {
-  colors = Face.all.map(palette.tint) + [palette.felt, palette.glare, palette.dog.background]
+test "no two of the faces, the felt, the glare and the dog have the same color" (
+  support: ColorSupport,
+) {
+  colors = Face.all.map(face => palette.tint(face, support))
+    + [palette.felt, palette.glare, palette.dog.background]
   expect colors.all(color => colors.count(other => other == color) == 1)
 }
 
 test "the glare is yellow for two cells each way, and other cells have their face's color" (
   seed: u32,
   pose: Pose,
+  support: ColorSupport,
 ) {
   current = round_in_play(seed, pose)
   Round { flock, throw, .. } = current
-  picture = glyphs(draw(current))
+  picture = glyphs(draw(current, support))
   near = neighbors(flock.dog.cell.face).map(toward => Course { ..flock.dog, toward }.next())
   for cell in all_cells() {
     is_in_sight = near.any(way => way.cell == cell or way.next().cell == cell)
@@ -82,7 +85,7 @@ test "the glare is yellow for two cells each way, and other cells have their fac
     has_pip = flock.pips.has(cell)
 
     // A pinned pip isn't scared, so it isn't lit.
-    var expected = if is_felt { palette.felt } else { palette.tint(cell.face) }
+    var expected = if is_felt { palette.felt } else { palette.tint(cell.face, support) }
     if is_in_sight and not (is_felt and has_pip) { expected = :numbered(221) }
     if cell == flock.dog.cell { expected = palette.dog.background }
 
@@ -109,9 +112,9 @@ test "the glare shows on sand with sixteen colors, and with none" {
     current.throw.landing(),
     Course { ..current.flock.dog, toward: :sand }.next().next().cell,
   )
-  lit = as_sent(halves(glyphs(draw(current)), at), support)
+  lit = as_sent(halves(glyphs(draw(current, support)), at), support)
   current.flock.walk_dog(:sky)
-  expect lit != as_sent(halves(glyphs(draw(current)), at), support)
+  expect lit != as_sent(halves(glyphs(draw(current, support)), at), support)
 }
 
 test "on any terminal, no cell in the glare looks like one that's out of it" (
@@ -121,7 +124,7 @@ test "on any terminal, no cell in the glare looks like one that's out of it" (
 ) {
   current = round_in_play(seed, pose)
   Round { flock, throw, .. } = current
-  picture = glyphs(draw(current))
+  picture = glyphs(draw(current, support))
   glare = flock.glare().map(away => away.cell)
   var lit = Set<Text>(), unlit = Set<Text>()
   for cell in all_cells() {
@@ -135,9 +138,10 @@ test "on any terminal, no cell in the glare looks like one that's out of it" (
 
 test "in every unfolding, just the cut edges are dashed, in the tint of the face that they lead to" {
   top = each(Face.all)
+  support = each(ColorSupport.ansi16, ColorSupport.ansi256)
   throw = Throw.new(Pose { top, east: neighbors(top)[each(0..4)] }, [:east], 20)
   landing = throw.landing()
-  picture = glyphs(draw(Round { flock: Flock.new(), throw, promise: 1 }))
+  picture = glyphs(draw(Round { flock: Flock.new(), throw, promise: 1 }, support))
   var cuts = 0
   for face in Face.all {
     middle = Cell { face, x: 0, y: 0 }
@@ -155,7 +159,7 @@ test "in every unfolding, just the cut edges are dashed, in the tint of the face
         [-2, -1, 0, 1, 2].flat_map(steps => halves(picture, at.moved(arrow, 3).moved(along, steps)))
       dashes = gutter.filter(glyph => glyph.char is '╍' | '╏')
       expect dashes.is_empty() != is_cut
-      expect dashes.all(dash => dash.style.color == palette.tint(beyond.face))
+      expect dashes.all(dash => dash.style.color == palette.tint(beyond.face, support))
     }
   }
 
@@ -166,7 +170,7 @@ test "in every unfolding, just the cut edges are dashed, in the tint of the face
 test "each face is named, and TOP and FELT follow the die as it rolls" (seed: u32, pose: Pose) {
   current = round_in_play(seed, pose)
   (landing, top) = (current.throw.landing(), current.throw.pose.top)
-  picture = glyphs(draw(current))
+  picture = glyphs(draw(current, :ansi256))
   for face in Face.all {
     side: Arrow = if face == landing.side(:south) { :down } else { :up }
     gutter = square(landing, Cell { face, x: 0, y: 0 }).moved(side, 3)
@@ -184,7 +188,7 @@ test "the small arrows point the way that a pip would slide, and the dog the way
 ) {
   current = round_in_play(seed, pose)
   Round { flock, throw, .. } = current
-  picture = glyphs(draw(current))
+  picture = glyphs(draw(current, :ansi256))
   for cell in all_cells() {
     if flock.pips.has(cell) or (cell.face == throw.pose.bottom() and cell != flock.dog.cell) {
       continue
@@ -212,11 +216,11 @@ test "chevrons flank just the called face, wherever it lies, and leave the gold 
     each([:north], [:east], [:south], [:west], [:east, :east], [:east, :east, :east, :east])
   var current = Round { flock: Flock.new(), throw: Throw.new(upright, rolls, 1), promise: 1 }
   while not current.throw.has_landed() {
-    picture = glyphs(draw(current))
+    picture = glyphs(draw(current, :ansi256))
     called = call.make(current)?.face
     marks = picture.sum(line => line.count(glyph => glyph.char is '»' | '«'))
     expect marks == if called is none { 0 } else { 10 }
-    expect draw(current).text().count("║") == 10
+    expect draw(current, :ansi256).text().count("║") == 10
     if called is some(face) {
       middle = square(current.throw.landing(), Cell { face, x: 0, y: 0 })
       for (side, char) in [(Arrow.left, '»'), (:right, '«')] {

@@ -115,7 +115,7 @@ test "a streak of 999, a score of six digits and their verdict fit the smallest 
 
   var session = ui.Session.new((80, 23))
   frame = session.render((edit provider) => with ui.View = edit provider {
-    view.show(edit game, edit metronome, is_unsaved: true)
+    view.show(edit game, edit metronome, is_unsaved: true, support: :ansi256)
   })
 
   expect has_phrases(frame.text(), [

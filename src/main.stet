@@ -30,12 +30,13 @@ const time_to_stop = 5s
 // Takes over the terminal, runs the view until it ends, and then puts the terminal back.
 fn run_on_screen(edit app: App, place: Place) -> ui.Ending {
   (ending, received) = terminal.full_screen(time_to_stop, screen => with ScreenIo = screen.io() {
+    support = ScreenIo.palette()
     left_by = keyboard.run(
       edit app,
       ui.Options { uses_mouse: false },
       (edit draft, edit provider) => with ui.View = edit provider {
         was_in_play = not draft.playing.round.throw.has_landed()
-        view.show(edit draft.playing, edit draft.metronome, draft.keeper.is_unsaved)
+        view.show(edit draft.playing, edit draft.metronome, draft.keeper.is_unsaved, support)
 
         // A record grows only at a landing, when the clock has stopped, so the screen can wait for
         // the save. It then never shows a record that a kill would lose.

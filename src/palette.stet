@@ -1,5 +1,6 @@
 // The game's colors. All that they tell the player is in the text too, except for where a cut edge
 // leads. Without color, that shows only once the glare reaches over it.
+import colors { ColorSupport }
 import extra/tui { Color, Style }
 import ./cube { Face }
 
@@ -19,11 +20,14 @@ pub const called = Style { color: ink, background: :numbered(51), bold: true }
 pub const good = Style { color: :green, bold: true }
 pub const bad = Style { color: :red, bold: true }
 
-pub table tint(face: Face) -> Color {
-  :snow => :numbered(255)
-  :plum => :numbered(183)
-  :rose => :numbered(217)
-  :mint => :numbered(158)
-  :sky  => :numbered(153)
-  :sand => :numbered(187)
+// A terminal with 16 colors is sent the nearest of those, which for plum would be sky's bright
+// blue. So there it's bright magenta.
+pub table tint(face: Face, support: ColorSupport) -> Color {
+  :snow | _       => :numbered(255)
+  :plum | :ansi16 => :numbered(13)
+  :plum | _       => :numbered(183)
+  :rose | _       => :numbered(217)
+  :mint | _       => :numbered(158)
+  :sky  | _       => :numbered(153)
+  :sand | _       => :numbered(187)
 }

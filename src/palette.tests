@@ -1,5 +1,4 @@
 // These tests read the colors that each kind of terminal is sent.
-import colors { ColorSupport }
 import extra/tui { Run }
 import server/scenarios
 import ./driving { expect_shown, frame_of, open_game, play }
@@ -11,21 +10,17 @@ test "with sixteen colors, the edge that leads to plum has plum's own tint" with
     pips = open_game("--seed 5")
     opening = glyphs(frame_of(pips))
 
-    // These are the middles of the faces. Plum is against the felt, at the top of the cross.
-    [mint, sky, rose, sand, snow, felt_now] = [
-      (10, 4),
-      (10, 16),
-      (10, 28),
-      (10, 40),
-      (16, 16),
-      (4, 16),
-    ].map(((row, column)) => opening[row][column].style.background) else panic("there are six")
+    // Each face is read at its top right corner, which is out of the glare. Plum starts against the
+    // felt, at the top of the cross.
+    [mint, sky, rose, sand] = [10, 22, 34, 46].map(column => opening[8][column].style.background)
+      else panic("there are four")
+    (snow, felt_now) = (opening[14][22].style.background, opening[2][22].style.background)
     above_mint = opening[7][10]
     expect above_mint.char == '╍' and above_mint.style.color != sky
 
     play(pips, [(" ", 24)])
     expect_shown(pips, ["Landed"])
-    plum = glyphs(frame_of(pips))[4][16].style.background
+    plum = glyphs(frame_of(pips))[2][22].style.background
     expect plum == above_mint.style.color
     expect Set.of([snow, plum, rose, mint, sky, sand, felt_now]).size == 7
   })
@@ -38,13 +33,13 @@ fn as_sent(color: Color, support: ColorSupport) -> Text {
 
 test "with sixteen colors or more, no two faces share a tint, and none has the felt's" {
   support: ColorSupport = each(:ansi16, :ansi256, :true_color)
-  grounds = Face.all.map(tint) + [felt]
+  grounds = Face.all.map(face => tint(face, support)) + [felt]
   expect Set.of(grounds.map(ground => as_sent(ground, support))).size == 7
 }
 
 test "with sixteen colors or more, the pips, the dog and the glare's marks show on every face" {
   support: ColorSupport = each(:ansi16, :ansi256, :true_color)
-  ground = tint(each(Face.all))
+  ground = tint(each(Face.all), support)
   for (mark, behind) in [
     (ink, ground),
     (faint_ink, ground),

@@ -3,7 +3,9 @@ import ./flock { Flock }
 import ./pose { Pose, upright }
 import ./reading { glyphs, round_in_play }
 
-fn drawn(current: Round) -> Frame { draw(current, current.forecast(), outcomes: []) }
+fn drawn(current: Round, support: ColorSupport = :ansi256) -> Frame {
+  draw(current, current.forecast(), outcomes: [], support: support)
+}
 
 fn sample(beats: Int) -> Text {
   var throw = Throw.new(upright, [:east, :north], 20)
@@ -29,7 +31,10 @@ test "the path runs east and then north, and marks where the die is" {
 test "each judged stop is marked under its name" {
   var throw = Throw.new(upright, [:east, :north], 1)
   for _ in 0..2 { throw.beat() }
-  path = draw_table(throw, [:met, :missed]).text().lines()[5..7].map(line => "{line.trim_end()}")
+  path = draw_table(throw, [:met, :missed], :ansi256)
+    .text()
+    .lines()[5..7]
+    .map(line => "{line.trim_end()}")
   expect path == ["         snow mint", "         ✓→   ✗↑"]
 }
 
@@ -63,14 +68,18 @@ test "at any moment, it gives the promise, the face that will really land, and t
 test "every throw fits on the table" (seed: u32, streak: u8) {
   var rng = random.new(seed)
   dealt = round.deal(edit rng, Flock.new(), upright, streak).throw
-  picture = draw_table(dealt, outcomes: []).text()
+  picture = draw_table(dealt, outcomes: [], support: :ansi256).text()
   expect Arrow.all.sum(arrow => picture.count(arrow.symbol)) == dealt.rolls.size
   expect picture.count("★") == 1
 }
 
-test "from the marked tile on, the die rolls just as the path shows" (seed: u32, pose: Pose) {
+test "from the marked tile on, the die rolls just as the path shows" (
+  seed: u32,
+  pose: Pose,
+  support: ColorSupport,
+) {
   var current = round_in_play(seed, pose)
-  picture = glyphs(drawn(current))
+  picture = glyphs(drawn(current, support))
   var row =
     picture.find_where(line => line.any(glyph => glyph.char == '[')) else panic("no tile is marked")
   var column = picture[row].find_where(glyph => glyph.char == '[') else panic("no tile is marked")
@@ -78,7 +87,7 @@ test "from the marked tile on, the die rolls just as the path shows" (seed: u32,
     before = current.throw.pose
     name = picture[row - 1][column..column + 5]
     expect name.map(glyph => "{glyph.char}").join("").trim() == before.top.name
-    expect name.all(glyph => glyph.style.background == palette.tint(before.top))
+    expect name.all(glyph => glyph.style.background == palette.tint(before.top, support))
 
     while current.throw.pose == before and not current.throw.has_landed() { current.throw.beat() }
     mark = picture[row][column + 2].char
@@ -122,10 +131,11 @@ test "a forecast of two digits fits, and so does its advice" {
 test "the promise's picture has the tint of the face that will land on top" (
   seed: u32,
   pose: Pose,
+  support: ColorSupport,
 ) {
   current = round_in_play(seed, pose)
-  tint = palette.tint(current.throw.landing().top)
-  for line in glyphs(drawn(current))[1..4] {
+  tint = palette.tint(current.throw.landing().top, support)
+  for line in glyphs(drawn(current, support))[1..4] {
     expect line[..7].all(glyph => glyph.style.background == tint)
   }
 }

@@ -21,7 +21,7 @@ fn Sitting.new(seed: u64 = 1, head_start: HeadStart = 0) -> Sitting {
 
 fn Sitting.frame(edit self) -> Frame {
   @session.render((edit provider) => with ui.View = edit provider {
-    show(edit @playing, edit @metronome, is_unsaved: false)
+    show(edit @playing, edit @metronome, is_unsaved: false, support: :ansi256)
   })
 }
 
@@ -326,8 +326,8 @@ test "the board, the bonus and the sidebar reach the screen whole and in color" 
   sitting.press("dd\r\r")
   screen = glyphs(sitting.frame())
   current = sitting.playing.round
-  side = sidebar.draw(current, current.forecast(), outcomes: [])
-  var die = board.draw(current)
+  side = sidebar.draw(current, current.forecast(), outcomes: [], support: :ansi256)
+  var die = board.draw(current, :ansi256)
   die.put_frame(29, 14, bonus.draw(sitting.playing.call, sitting.playing.points))
   for (column, part) in [(left, die), (left + 52, side)] {
     for row, line in glyphs(part) { expect screen[top + row][column..column + line.size] == line }
@@ -336,8 +336,8 @@ test "the board, the bonus and the sidebar reach the screen whole and in color" 
 
 test "the bonus hides nothing of the die" (seed: u64) {
   playing = Game.new(seed)
-  screen = glyphs(draw(playing, is_unsaved: false))
-  for row, line in glyphs(board.draw(playing.round)) {
+  screen = glyphs(draw(playing, is_unsaved: false, support: :ansi256))
+  for row, line in glyphs(board.draw(playing.round, :ansi256)) {
     for column, glyph in line { expect glyph.char == ' ' or screen[row + 1][column] == glyph }
   }
 }
