@@ -29,6 +29,11 @@ fn main() {
   var screen = tui.Pane.new(80, 24, 0)
   wait_for(terminal, edit screen, "Move to start")
 
+  // F2 arrives in two pieces. If its Q were taken for a letter, the game would quit.
+  terminal.add("\x1b".bytes)
+  _ = tasks.sleep(100ms)
+  terminal.add("OQ".bytes)
+
   // The time bar starts to fill by itself.
   terminal.add(" ".bytes)
   wait_for(terminal, edit screen, "━")
