@@ -1,7 +1,7 @@
 # Notes
 
 ## Open questions
-None.
+- Should mint be some other color than green with 16 colors? It's sent as bright green and the felt as plain green, but a terminal with no bright backgrounds, as the Linux console may be, would fill both alike. The only hue left is cyan, which marks the call, so for now mint stays green.
 
 ## Rules that must always hold
 1. There are always exactly twenty-one pips, each on a cell of its own.
@@ -21,7 +21,7 @@ None.
 15. My saved record never goes down, and holds only a streak and a score that I really reached.
 16. Every new die starts at the streak that I asked for, with no points.
 17. A throw is as hard as its streak says, whether I started at that streak or climbed to it.
-18. A key that arrives in pieces, each within half a second of the one before, does exactly what it does whole.
+18. A key that's sent as Esc and then `[` or `O` does exactly what it does whole, if each piece comes within half a second of the one before.
 19. If my record can be saved when I quit, it holds at least what I reached.
 20. With 16 colors or more, no two faces share a tint.
 

@@ -104,7 +104,7 @@ The unfolding gives each cell its own square and mirrors no face, and cells that
 ## What's only tested
 The proofs stop at the game's state, the record's bytes and the unfolding's grid. They count beats and steps, and know nothing of the terminal.
 - That each key sends the dog that way on the screen, what Space, Enter and `q` do, that capitals do the same as small letters and pasted text does nothing, and that a beat comes for each quarter of a second of rolling, however pauses or a terminal that's too small break it up.
-- That a key in pieces does what it does whole, that an unfinished one is forgotten, and that Esc and the Alt keys do nothing.
+- That a key in pieces does what it does whole, that an unfinished one is forgotten, and that Esc and Alt with a letter do nothing.
 - That `--streak` reaches the game and is in `--help`, and that anything but 0 to 15 is refused.
 - All of the drawing: the pips and the dog, the colors of the glare, the faces and the cut edges, that the faces have six different tints with 16 colors or more, that the glare shows with few colors or none, the downhill arrows, the faces' names, the promise and the verdict, that the game's forecast and advice reach the screen in the right words and color, the time bar, and that the path which is drawn is the one that the die takes.
 - That the call, its marks on the die and the path, the points and the countdowns reach the screen, and fit it up to a streak of 999 and a score of six digits.

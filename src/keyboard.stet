@@ -1,7 +1,7 @@
 // Puts together the keys whose bytes arrive apart, as they do on a slow link.
 //
 // The library waits only 50 ms after an Esc, and takes the rest of a slower key for typed letters.
-// That wait can't be set, so it's only ever given whole keys.
+// That wait can't be set, so this module gives the library only whole keys.
 import queue
 import screen_io { ScreenIo }
 import tasks
