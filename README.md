@@ -29,6 +29,8 @@ The die is unfolded into a cross. The face in the gold frame is the one that wil
 - On the face marked FELT, pips `○` are pinned until the next roll.
 - A dashed edge is one that was cut to unfold the die. It has the tint of the face that it leads to, and your glare shows where you'll come out.
 
+A terminal with no bright backgrounds may show mint like the felt. The `FELT` label tells them apart.
+
 Under the promise are two numbers:
 - `Now on sky: 4` counts the pips that are on the gold-framed face at this moment.
 - `If you stay: 5` is the forecast: how many will land on top if you keep still from now on, after every slide, roll and scare that's still to come. It's the one to match to the promise. Only your steps change it, and after the landing it's the number that landed.
