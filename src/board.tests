@@ -1,10 +1,9 @@
-import extra/tui { Run, format_runs }
 import ./call
 import ./cube { Course, neighbors }
 import ./flock { Flock }
 import ./game { Game }
 import ./pose { Compass, upright }
-import ./reading { Glyph, glyphs, round_in_play, way_on_screen }
+import ./reading { Glyph, as_sent, glyphs, round_in_play, text_of, way_on_screen }
 import ./throw { Throw }
 
 test "an ordinary die, unfolded for one roll to the east" {
@@ -62,14 +61,6 @@ fn halves(picture: [List<Glyph>], at: Square) -> List<Glyph> {
   picture[at.row][2 * at.column..2 * at.column + 2]
 }
 
-test "no two of the faces, the felt, the glare and the dog have the same color" (
-  support: ColorSupport,
-) {
-  colors = Face.all.map(face => palette.tint(face, support))
-    + [palette.felt, palette.glare, palette.dog.background]
-  expect colors.all(color => colors.count(other => other == color) == 1)
-}
-
 test "the glare is yellow for two cells each way, and other cells have their face's color" (
   seed: u32,
   pose: Pose,
@@ -98,11 +89,6 @@ test "the glare is yellow for two cells each way, and other cells have their fac
     expect (shown[0].char is '●' | '○') == has_pip
     expect shown.any(half => half.char == '@') == (cell == flock.dog.cell)
   }
-}
-
-// What a terminal with these colors is sent for a square.
-fn as_sent(shown: [Glyph], support: ColorSupport) -> Text {
-  format_runs(shown.map(half => Run { text: "{half.char}", style: half.style }), support)
 }
 
 test "the glare shows on sand with sixteen colors, and with none" {
@@ -178,7 +164,7 @@ test "each face is named, and TOP and FELT follow the die as it rolls" (seed: u3
       .flat_map(steps => halves(picture, gutter.moved(:right, steps)))
       .filter(glyph => glyph.char is not '╍' | '═')
     role = if face == top { " TOP" } else if face == top.opposite() { " FELT" } else { "" }
-    expect label.map(glyph => "{glyph.char}").join("") == "{face.name}{role}"
+    expect text_of(label) == "{face.name}{role}"
   }
 }
 
@@ -194,7 +180,7 @@ test "the small arrows point the way that a pip would slide, and the dog the way
       continue
     }
 
-    shown = halves(picture, square(throw.landing(), cell)).map(half => "{half.char}").join("")
+    shown = text_of(halves(picture, square(throw.landing(), cell)))
     beside = if flock.glare().any(away => away.cell == cell) { ":" } else { " " }
     if cell == flock.dog.cell {
       facing = way_on_screen(throw.landing(), cell.face, flock.dog.toward)

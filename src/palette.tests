@@ -1,9 +1,8 @@
 // These tests read the colors that each kind of terminal is sent.
-import extra/tui { Run }
 import server/scenarios
 import ./driving { expect_shown, frame_of, open_game, play }
 import ./main
-import ./reading { glyphs }
+import ./reading { Glyph, as_sent, glyphs }
 
 test "with sixteen colors, the edge that leads to plum has plum's own tint" with scenarios {
   scenarios.run(main.main, autostart: false, settings: [each("TERM=xterm", "TERM=linux")], () => {
@@ -26,15 +25,34 @@ test "with sixteen colors, the edge that leads to plum has plum's own tint" with
   })
 }
 
-// The library sends the nearest color that the terminal has, so two may come out as one.
-fn as_sent(color: Color, support: ColorSupport) -> Text {
-  tui.format_runs([Run { text: " ", style: Style { background: color } }], support)
+// What the terminal is sent for a blank of this color.
+fn swatch(color: Color, support: ColorSupport) -> Text {
+  as_sent([Glyph { char: ' ', style: Style { background: color } }], support)
+}
+
+fn backgrounds(support: ColorSupport) -> List<Color> {
+  Face.all.map(face => tint(face, support)) + [felt, glare, dog.background]
+}
+
+test "the faces, the felt, the glare and the dog each have their own number in the palette" (
+  support: ColorSupport,
+) {
+  expect Set.of(backgrounds(support)).size == 9
+}
+
+test "with 256 colors or more, the faces, the felt, the glare and the dog all look different" {
+  support: ColorSupport = each(:ansi256, :true_color)
+  expect Set.of(backgrounds(support).map(ground => swatch(ground, support))).size == 9
+}
+
+test "with sixteen colors, the glare is sand's yellow" {
+  expect swatch(glare, :ansi16) == swatch(tint(:sand, :ansi16), :ansi16)
 }
 
 test "with sixteen colors or more, no two faces share a tint, and none has the felt's" {
   support: ColorSupport = each(:ansi16, :ansi256, :true_color)
   grounds = Face.all.map(face => tint(face, support)) + [felt]
-  expect Set.of(grounds.map(ground => as_sent(ground, support))).size == 7
+  expect Set.of(grounds.map(ground => swatch(ground, support))).size == 7
 }
 
 test "with sixteen colors or more, the pips, the dog and the glare's marks show on every face" {
@@ -48,6 +66,6 @@ test "with sixteen colors or more, the pips, the dog and the glare's marks show 
     (alarm, glare),
     (faint_ink, glare),
   ] {
-    expect as_sent(mark, support) != as_sent(behind, support)
+    expect swatch(mark, support) != swatch(behind, support)
   }
 }

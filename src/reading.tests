@@ -1,6 +1,7 @@
 // Helpers for tests that read what was drawn.
+import colors { ColorSupport }
 import random
-import extra/tui { Frame, Style }
+import extra/tui { Frame, Run, Style }
 import ./cube { Cell, Course, Face, neighbors }
 import ./flock { Flock }
 import ./pose { Pose }
@@ -17,6 +18,14 @@ pub fn glyphs(frame: Frame) -> List<List<Glyph>> {
   rows.grow_to(frame.rows, [])
   for edit row in rows { row.grow_to(frame.columns, blank) }
   rows
+}
+
+pub fn text_of(shown: [Glyph]) -> Text { shown.map(glyph => "{glyph.char}").join("") }
+
+// What a terminal with these colors is sent. The library sends the nearest color that the terminal
+// has, so two may come out as one.
+pub fn as_sent(shown: [Glyph], support: ColorSupport) -> Text {
+  tui.format_runs(shown.map(glyph => Run { text: "{glyph.char}", style: glyph.style }), support)
 }
 
 // A round of any difficulty, stopped at any beat, in which the dog has roamed the die.

@@ -1,7 +1,7 @@
 import random
 import ./flock { Flock }
 import ./pose { Pose, upright }
-import ./reading { glyphs, round_in_play }
+import ./reading { glyphs, round_in_play, text_of }
 
 fn drawn(current: Round, support: ColorSupport = :ansi256) -> Frame {
   draw(current, current.forecast(), outcomes: [], support: support)
@@ -86,7 +86,7 @@ test "from the marked tile on, the die rolls just as the path shows" (
   loop {
     before = current.throw.pose
     name = picture[row - 1][column..column + 5]
-    expect name.map(glyph => "{glyph.char}").join("").trim() == before.top.name
+    expect text_of(name).trim() == before.top.name
     expect name.all(glyph => glyph.style.background == palette.tint(before.top, support))
 
     while current.throw.pose == before and not current.throw.has_landed() { current.throw.beat() }

@@ -3,7 +3,7 @@ import extra/tui { Color }
 import ./cube { Course, Face, neighbors }
 import ./flock { Flock }
 import ./game { HeadStart }
-import ./reading { glyphs, has_phrases, way_on_screen }
+import ./reading { glyphs, has_phrases, text_of, way_on_screen }
 import ./referee { Referee, at_the_roll }
 import ./round { Round }
 import ./sheepdog
@@ -377,7 +377,7 @@ test "the promise is in reach even when most throws would land on a crowded face
 
 // The lines beside the promise's picture.
 fn Sitting.promise_lines(edit self) -> List<Text> {
-  glyphs(@frame())[2..6].map(line => "{line[61..].map(glyph => "{glyph.char}").join("").trim()}")
+  glyphs(@frame())[2..6].map(line => "{text_of(line[61..]).trim()}")
 }
 
 fn Sitting.advice_color(edit self) -> Color? { glyphs(@frame())[5][61].style.color }
@@ -530,7 +530,7 @@ fn Sitting.marked_stops(edit self) -> List<Text> {
     for column in 52..80 {
       mark = screen[row][column].char
       if mark is not '✓' | '✗' { continue }
-      name = screen[row - 1][column..column + 4].map(glyph => "{glyph.char}").join("")
+      name = text_of(screen[row - 1][column..column + 4])
       marked.push("{name.trim()} {mark}")
     }
   }
