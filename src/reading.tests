@@ -2,10 +2,11 @@
 import colors { ColorSupport }
 import random
 import extra/tui { Frame, Run, Style }
-import ./cube { Cell, Course, Face, neighbors }
+import ./cube { Cell, Course, Face }
 import ./flock { Flock }
 import ./pose { Pose }
 import ./round { Round }
+import ./sheepdog { wander }
 import ./unfolding { square }
 
 pub data Glyph { char: Char, style: Style }
@@ -35,9 +36,7 @@ pub fn round_in_play(seed: u32, pose: Pose) -> Round {
   var current = round.deal(edit rng, Flock.new(), pose, streak)
   for _ in 0..rng.below(current.throw.total_beats() + 1) {
     round.beat(edit current.flock, edit current.throw)
-    dog = current.flock.dog
-    toward = if rng.chance(0.5) { dog.toward } else { neighbors(dog.cell.face)[rng.below(4)] }
-    current.flock.walk_dog(toward)
+    current.flock.walk_dog(wander(edit rng, current.flock.dog, momentum: 0.5))
   }
 
   current

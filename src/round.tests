@@ -1,5 +1,17 @@
-import ./cube { Cell, neighbors }
+import ./cube { Cell }
 import ./pose { upright }
+import ./sheepdog { any_way }
+
+fn played_out(take round: Round) -> Round {
+  while not round.throw.has_landed() { beat(edit round.flock, edit round.throw) }
+  round
+}
+
+// How far the landing will be from the promise if the dog keeps still.
+fn idle_miss(round: Round) -> Int {
+  landed = played_out(round)
+  (landed.flock.count_on(landed.throw.pose.top) - round.promise).abs()
+}
 
 test "left alone, the ace slides two cells as the die leans, and stops when it's pinned" {
   var flock = Flock.new(), throw = Throw.new(upright, [:east, :east], 12)
@@ -13,9 +25,7 @@ test "left alone, the ace slides two cells as the die leans, and stops when it's
 
 test "a dog that keeps still never keeps a promise" (seed: u32, pose: Pose, streak: u8) {
   var rng = random.new(seed)
-  var round = deal(edit rng, Flock.new(), pose, streak)
-  while not round.throw.has_landed() { beat(edit round.flock, edit round.throw) }
-  expect round.flock.count_on(round.throw.pose.top) != round.promise
+  expect idle_miss(deal(edit rng, Flock.new(), pose, streak)) != 0
 }
 
 test "a throw never doubles back" (seed: u32) {
@@ -42,16 +52,6 @@ test "a bare face and a crowded one get the nearest promise" (seed: u32) {
   expect choose_promise(edit rng, 21, 4) == 6
 }
 
-test "promises stay in reach as the pips bunch up" {
-  var rng = random.new(each(0..10)), flock = Flock.new(), pose = upright
-  for _ in 0..40 {
-    var round = deal(edit rng, flock, pose, 1)
-    while not round.throw.has_landed() { beat(edit round.flock, edit round.throw) }
-    (flock, pose) = (round.flock, round.throw.pose)
-    expect (flock.count_on(pose.top) - round.promise).abs() == 1
-  }
-}
-
 test "each streak gets its rolls and its time, and promises at every distance up to its reach" {
   (streaks, rolls, seconds, reach) = each(
     ([0, 0], 1, 24, 1),
@@ -67,35 +67,30 @@ test "each streak gets its rolls and its time, and promises at every distance up
     var round = deal(edit rng, Flock.new(), upright, streak)
     for _ in 0..4 * seconds { beat(edit round.flock, edit round.throw) }
     expect round.throw.has_landed() and round.throw.rolls_done == rolls
-    distances.add((round.flock.count_on(round.throw.pose.top) - round.promise).abs())
+    distances.add(idle_miss(round))
   }
 
   expect distances.keys().sorted() == [1, 2, 3][..reach]
 }
 
-fn played_out(take round: Round) -> Round {
-  while not round.throw.has_landed() { beat(edit round.flock, edit round.throw) }
-  round
-}
-
-// How far the landing will be from the promise if the dog keeps still.
-fn idle_miss(round: Round) -> Int {
-  landed = played_out(round)
-  (landed.flock.count_on(landed.throw.pose.top) - round.promise).abs()
-}
-
 // The proof allows for pips so bunched that no throw is in reach, so this checks that one always
 // is.
-test "promises stay in reach at every difficulty, as the pips bunch up and the dog roams" {
-  (streak, reach) = each((0, 1), (2, 1), (3, 2), (6, 2), (10, 3), (15, 3))
-  var rng = random.new(each(0..3)), flock = Flock.new(), pose = upright
+test "at every difficulty, promises stay in reach as the pips bunch up, even if the dog roams" {
+  (streak, reach, dog_steps, seeds) = each(
+    (0, 1, 10, 3),
+    (1, 1, 0, 10),
+    (2, 1, 10, 3),
+    (3, 2, 10, 3),
+    (6, 2, 10, 3),
+    (10, 3, 10, 3),
+    (15, 3, 10, 3),
+  )
+  var rng = random.new(each(0..seeds)), flock = Flock.new(), pose = upright
   for _ in 0..40 {
     var round = deal(edit rng, flock, pose, streak)
     expect 1 <= idle_miss(round) <= reach
 
-    for _ in 0..10 {
-      round.flock.walk_dog(neighbors(round.flock.dog.cell.face)[rng.below(4)])
-    }
+    for _ in 0..dog_steps { round.flock.walk_dog(any_way(edit rng, round.flock.dog)) }
 
     landed = played_out(round)
     (flock, pose) = (landed.flock, landed.throw.pose)

@@ -1,8 +1,15 @@
 // A player for tests, which tries random walks until one keeps the promise.
-import random
-import ./cube { Face, neighbors }
+import random { Rng }
+import ./cube { Course, Face, neighbors }
 import ./game { Game }
 import ./round
+
+pub fn any_way(edit rng: Rng, dog: Course) -> Face { neighbors(dog.cell.face)[rng.below(4)] }
+
+// The next step of a random walk. `momentum` is the chance that it just goes straight on.
+pub fn wander(edit rng: Rng, dog: Course, momentum: F64) -> Face {
+  if rng.chance(momentum) { dog.toward } else { any_way(edit rng, dog) }
+}
 
 // A step for each beat of the round. Trials are on the bare round, since a Game looks ahead at
 // every step.
@@ -11,8 +18,7 @@ pub fn winning_walk(start: Game) -> List<Face> {
   for _ in 0..20_000 {
     var trial = copy start.round, walk = List<Face>()
     while not trial.throw.has_landed() {
-      dog = trial.flock.dog
-      toward = if rng.chance(0.4) { dog.toward } else { neighbors(dog.cell.face)[rng.below(4)] }
+      toward = wander(edit rng, trial.flock.dog, momentum: 0.4)
       trial.flock.walk_dog(toward)
       round.beat(edit trial.flock, edit trial.throw)
       walk.push(toward)

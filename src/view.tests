@@ -640,7 +640,7 @@ fn herd_at_random(edit playing: Game, edit rng: random.Rng) {
     is_content = playing.call.map(open => open.at_roll == open.wanted)
       else (playing.forecast.advice is :just_right)
     if is_content { return }
-    playing.walk_dog(neighbors(playing.round.flock.dog.cell.face)[rng.below(4)])
+    playing.walk_dog(sheepdog.any_way(edit rng, playing.round.flock.dog))
   }
 }
 
