@@ -1,9 +1,6 @@
-import extra/term_ui as ui
 import ./cube { neighbors }
-import ./metronome { Metronome }
-import ./reading { has_phrases }
 import ./sheepdog
-import ./view
+import ./sitting { Sitting }
 
 fn land(edit game: Game) {
   while game.phase is :rolling { game.beat() }
@@ -107,18 +104,15 @@ test "the record counts the promises that one die kept, whatever its head start"
 
 // This is here since only these tests can give a game a long streak without playing it.
 test "a streak of 999, a score of six digits and their verdict fit the smallest screen" {
-  var game = Game.new(1, Record { best: 999, high: 999_999 }), metronome = Metronome.new()
+  var game = Game.new(1, Record { best: 999, high: 999_999 })
   for _ in 0..99_999 { game.points.win_pot() }
   game.streak = 999
   game.toggle_pause()
   land(edit game)
 
-  var session = ui.Session.new((80, 23))
-  frame = session.render((edit provider) => with ui.View = edit provider {
-    view.show(edit game, edit metronome, is_unsaved: true, support: :ansi256)
-  })
-
-  expect has_phrases(frame.text(), [
+  var sitting = Sitting { playing: game, is_unsaved: true }
+  sitting.session.resize((80, 23))
+  sitting.expect_shown([
     "Score 999990",
     "High 999999",
     "Streak 999",

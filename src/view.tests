@@ -3,53 +3,12 @@ import extra/tui { Color }
 import ./cube { Course, Face, neighbors }
 import ./flock { Flock }
 import ./game { HeadStart }
-import ./reading { glyphs, has_phrases, text_of, way_on_screen }
+import ./reading { glyphs, text_of, way_on_screen }
 import ./referee { Referee, at_the_roll }
 import ./round { Round }
 import ./sheepdog
+import ./sitting { Sitting }
 import ./unfolding { Square, square }
-
-// A game on a screen with no terminal.
-type Sitting { playing: Game, session: ui.Session, metronome: Metronome = Metronome.new() }
-
-fn Sitting.new(seed: u64 = 1, head_start: HeadStart = 0) -> Sitting {
-  playing = Game.new(seed, head_start: head_start)
-  var sitting = Sitting { playing, session: ui.Session.new((80, 24)) }
-  _ = sitting.screen()
-  sitting
-}
-
-fn Sitting.frame(edit self) -> Frame {
-  @session.render((edit provider) => with ui.View = edit provider {
-    show(edit @playing, edit @metronome, is_unsaved: false, support: :ansi256)
-  })
-}
-
-fn Sitting.screen(edit self) -> Text { @frame().text() }
-
-fn Sitting.press(edit self, keys: Str) {
-  @session.send_keys(keys)
-  _ = @screen()
-}
-
-fn Sitting.wait(edit self, beats: Int) {
-  for _ in 0..beats {
-    @session.advance(250ms)
-    _ = @screen()
-  }
-}
-
-// Lets time pass as the event loop does, which runs the view only when one of its timers is due.
-fn Sitting.sleep(edit self, time: Duration) {
-  var left = time
-  while @session.next_timeout() is some(timeout) and timeout <= left {
-    @session.advance(timeout)
-    left -= timeout
-    _ = @frame()
-  }
-
-  @session.advance(left)
-}
 
 fn Sitting.dog_square(self) -> Square {
   square(@playing.round.throw.landing(), @playing.round.flock.dog.cell)
@@ -70,23 +29,25 @@ test "each key moves the dog that way on the screen" {
 
 test "time runs from the first move, and space pauses it" {
   var sitting = Sitting.new()
-  sitting.wait(5)
-  expect sitting.screen().contains("Move to start")
+  sitting.wait_beats(5)
+  sitting.expect_shown(["Move to start."])
   sitting.press("d")
-  sitting.wait(3)
+  sitting.wait_beats(3)
   sitting.press(" ")
-  sitting.wait(5)
-  expect sitting.screen().contains("Paused") and sitting.playing.round.throw.beats_done() == 3
+  sitting.wait_beats(5)
+  sitting.expect_shown(["Paused."])
+  expect sitting.playing.round.throw.beats_done() == 3
 }
 
 test "hurrying ends a round just as waiting does, and stops at the verdict" {
   var hurried = Sitting.new(), patient = Sitting.new()
-  hurried.press("d\r")
+  hurried.play("d", 1)
   expect hurried.playing.round.throw.beats_done() == 4
-  hurried.press("\r".repeat(40))
+  hurried.play("", 40)
   patient.press("d")
-  patient.wait(160)
-  expect hurried.screen().contains("Landed") and hurried.screen() == patient.screen()
+  patient.wait_beats(160)
+  hurried.expect_shown(["Landed"])
+  expect hurried.screen() == patient.screen()
 }
 
 test "a round is won by keys, the next is lost, and space brings a new die" {
@@ -95,16 +56,16 @@ test "a round is won by keys, the next is lost, and space brings a new die" {
     current = sitting.playing.round
     arrow = panel(current.throw.landing(), current.flock.dog.cell.face).arrow(toward)
     sitting.press(["w", "d", "s", "a"][Int(arrow)])
-    sitting.wait(1)
+    sitting.wait_beats(1)
   }
 
   sitting.press("wasd")  // Late steps don't dismiss the verdict.
-  expect sitting.screen().contains("Good dog!")
+  sitting.expect_shown(["Good dog!"])
   sitting.press("  ")
-  sitting.wait(sitting.playing.round.throw.total_beats())
-  expect sitting.screen().contains("The streak ends at 1.")
+  sitting.wait_beats(sitting.playing.round.throw.total_beats())
+  sitting.expect_shown(["The streak ends at 1."])
   sitting.press(" ")
-  expect sitting.screen().contains("Streak 0   Best 1")
+  sitting.expect_shown(["Streak 0   Best 1"])
 }
 
 test "through a long streak with pauses, the keys steer and the last lines tell the truth" {
@@ -116,19 +77,19 @@ test "through a long streak with pauses, the keys steer and the last lines tell 
     for toward in sheepdog.winning_walk(sitting.playing) {
       key = way_on_screen(throw.landing(), sitting.playing.round.flock.dog.cell.face, toward)
       sitting.press(["w", "d", "s", "a"][key] + "  ")
-      expect sitting.screen().contains(goal)
-      sitting.wait(1)
+      sitting.expect_shown([goal])
+      sitting.wait_beats(1)
     }
 
-    expect sitting.screen().contains("{promise} on top, as promised.")
-    expect sitting.screen().contains("Streak {streak}   Best {streak}")
+    sitting.expect_shown(["{promise} on top, as promised."])
+    sitting.expect_shown(["Streak {streak}   Best {streak}"])
     sitting.press(" ")
   }
 
-  sitting.press(" " + "\r".repeat(20))
+  sitting.play(" ", 20)
   lost = sitting.playing.round
   count = lost.flock.pips.count(cell => cell.face == lost.throw.pose.top)
-  expect sitting.screen().contains("{count} on top, not {lost.promise}. The streak ends at 11.")
+  sitting.expect_shown(["{count} on top, not {lost.promise}. The streak ends at 11."])
 }
 
 test "the game stands still while the terminal is too small, and q still quits" {
@@ -136,9 +97,9 @@ test "the game stands still while the terminal is too small, and q still quits" 
   sitting.press(" ")
   before = sitting.playing.round
   sitting.session.resize(each((79, 24), (80, 22)))
-  expect sitting.screen().contains("at least 80 by 23")
+  sitting.expect_shown(["at least 80 by 23,"])
   sitting.press("d")
-  sitting.wait(5)
+  sitting.wait_beats(5)
   sitting.press("q")
   expect sitting.playing.round == before and sitting.session.has_quit()
 }
@@ -151,40 +112,18 @@ test "a screen of any size can be drawn" (columns: u8, rows: u8) {
 
 test "over an edge that was cut, the dog comes out on the true neighbor, turned to match" {
   // The dog starts on the lowest face, and runs off its left edge onto the left arm, from below.
-  var sitting = Sitting { playing: Game.new(5), session: ui.Session.new((80, 24)) }
+  var sitting = Sitting { playing: Game.new(5) }
   expect sitting.dog_square() == Square { column: 8, row: 16 }
   sitting.press("aa")
   expect sitting.dog_square() == Square { column: 2, row: 11 }
   expect sitting.screen().contains("@^")
 }
 
-// The row and column of each pip that the screen shows on a face, from 1 at its top left.
-fn Sitting.pips_shown(edit self, face: Face) -> List<(Int, Int)> {
-  board_lines = @screen().lines()[1..].map(line => line.char_list())
-  middle = panel(@playing.round.throw.landing(), face).middle
-  var shown = List<(Int, Int)>()
-  for row in 1..=5 {
-    for column in 1..=5 {
-      at = middle.moved(:down, row - 3).moved(:right, column - 3)
-      if board_lines[at.row][2 * at.column] is '●' | '○' { shown.push((row, column)) }
-    }
-  }
-
-  shown
-}
-
-// Types these keys before the first beat, hurries to a right landing and goes on to the next throw.
-fn Sitting.win_with(edit self, keys: Str) {
-  @press(keys + "\r".repeat(24))
-  expect @screen().contains("Good dog!")
-  @press(" ")
-}
-
 // Wins the first throw with these keys, and keeps still until the second has rolled once.
 fn Sitting.win_and_watch_a_roll(edit self, keys: Str) {
   @win_with(keys)
   @press(" ")
-  @wait(32)
+  @wait_beats(32)
   expect @playing.round.throw.rolls_done == 1 and @playing.round.throw.beats_rested == 0
 }
 
@@ -278,7 +217,7 @@ test "each quarter of a second that the die is seen rolling is a beat, however i
     }
 
     time = 1900us * Int(ticks)  // Up to nearly two beats, which leaves the die short of landing.
-    sitting.sleep(time)
+    sitting.wait_on_timers(time)
     if is_seen and is_rolling { rolled += time }
     expect sitting.playing.round.throw.beats_done() == rolled.ms() / 250
   }
@@ -287,11 +226,11 @@ test "each quarter of a second that the die is seen rolling is a beat, however i
 test "a round that was hurried to its end leaves no part of a beat to the next" {
   var sitting = Sitting.new()
   sitting.press(" ")
-  sitting.sleep(200ms)
+  sitting.wait_on_timers(200ms)
   sitting.press("\r".repeat(24) + "  ")
-  sitting.sleep(249ms)
+  sitting.wait_on_timers(249ms)
   expect sitting.playing.round.throw.beats_done() == 0
-  sitting.sleep(1ms)
+  sitting.wait_on_timers(1ms)
   expect sitting.playing.round.throw.beats_done() == 1
 }
 
@@ -299,7 +238,7 @@ test "the beats that a suspended game missed aren't made up, and a paused one se
   var sitting = Sitting.new()
   sitting.press(" ")
   sitting.session.advance(1h)
-  sitting.sleep(249ms)
+  sitting.wait_on_timers(249ms)
   expect sitting.playing.round.throw.beats_done() == 1
   sitting.press(" ")
   expect sitting.session.next_timeout() is none
@@ -308,14 +247,14 @@ test "the beats that a suspended game missed aren't made up, and a paused one se
 test "neither time nor Enter moves anything during a pause" {
   var sitting = Sitting.new()
   sitting.press("d")
-  sitting.wait(3)
+  sitting.wait_beats(3)
   sitting.press(" ")
   paused = sitting.playing.round
   sitting.press("\r")
-  sitting.wait(8)
+  sitting.wait_beats(8)
   expect sitting.playing.round == paused
   sitting.press(" ")
-  sitting.wait(1)
+  sitting.wait_beats(1)
   expect sitting.playing.round.throw.beats_done() == 4
 }
 
@@ -323,7 +262,7 @@ test "the board, the bonus and the sidebar reach the screen whole and in color" 
   (size, left, top) = each(((80, 23), 0, 1), ((81, 24), 0, 1), ((120, 41), 20, 10))
   var sitting = Sitting.new()
   sitting.session.resize(size)
-  sitting.press("dd\r\r")
+  sitting.play("dd", 2)
   screen = glyphs(sitting.frame())
   current = sitting.playing.round
   side = sidebar.draw(current, current.forecast(), outcomes: [], support: :ansi256)
@@ -346,11 +285,11 @@ test "the README's first win works" {
   var sitting = Sitting.new(5)
   for key in ["\x1b[C", "\x1b[A", "\x1b[A"] {
     sitting.press(key)
-    sitting.wait(2)
+    sitting.wait_beats(2)
   }
 
-  sitting.wait(90)
-  expect sitting.screen().contains("4 on top, as promised.")
+  sitting.wait_beats(90)
+  sitting.expect_shown(["4 on top, as promised."])
 }
 
 test "the README's first call works, at anything near its pace" {
@@ -358,11 +297,11 @@ test "the README's first call works, at anything near its pace" {
   var sitting = Sitting.new(5)
   for key in "sswwwwddddss".chars {
     sitting.press("{key}")
-    sitting.sleep(pace)
+    sitting.wait_on_timers(pace)
   }
 
   sitting.expect_shown(["At the roll: 2 ✓"])
-  sitting.sleep(10s)
+  sitting.wait_on_timers(10s)
   sitting.expect_shown(["Pot 10"])
 }
 
@@ -370,7 +309,7 @@ test "the promise is in reach even when most throws would land on a crowded face
   var sitting = Sitting.new(1_494_965)
   for keys in ["aa\raa\ra\raawww", "s\rw\rw"] { sitting.win_with(keys) }
 
-  sitting.press(" " + "\r".repeat(24))
+  sitting.play(" ", 24)
   landed = sitting.playing.round
   expect (landed.flock.count_on(landed.throw.pose.top) - landed.promise).abs() == 1
 }
@@ -385,7 +324,7 @@ fn Sitting.advice_color(edit self) -> Color? { glyphs(@frame())[5][61].style.col
 // Waits for the landing, and expects this forecast after every beat.
 fn Sitting.keep_still(edit self, forecast: Int) {
   while @playing.phase is :rolling {
-    @wait(1)
+    @wait_beats(1)
     expect @promise_lines()[2] == "If you stay: {forecast}"
   }
 }
@@ -397,7 +336,7 @@ test "the advice allows for a pip that will slide in" {
     == ["Promised: 4", "Now on sky: 4", "If you stay: 5", "Chase 1 out"]
   sitting.press(" ")
   sitting.keep_still(forecast: 5)
-  expect sitting.screen().contains("5 on top, not 4.")
+  sitting.expect_shown(["5 on top, not 4."])
 }
 
 test "the advice allows for a pip that will slide out" {
@@ -425,7 +364,7 @@ test "the forecast follows each step before any pip has moved, and holds through
   expect sitting.advice_color() == :green and sitting.playing.phase is :waiting
   sitting.press(" ")
   sitting.keep_still(forecast: 4)
-  expect sitting.screen().contains("4 on top, as promised.")
+  sitting.expect_shown(["4 on top, as promised."])
 }
 
 // A key, or one beat's wait.
@@ -440,9 +379,6 @@ table Move | keys: Str {
   wait     | ""
 }
 
-// From 15 on, throws get no harder.
-type Streak = Int where 0 <= it <= 15
-
 // Plays a copy of the game to its landing, and counts the pips on top.
 fn landed_by_keeping_still(take playing: Game) -> Int {
   if playing.phase is :waiting { playing.toggle_pause() }
@@ -452,7 +388,7 @@ fn landed_by_keeping_still(take playing: Game) -> Int {
 
 test "at any moment of any throw, keeping still bears out the forecast and the advice" (
   seed: u32,
-  streak: Streak,
+  streak: HeadStart,
   moves: [Move; 24],
 ) {
   set_time_limit(120s)
@@ -475,7 +411,7 @@ test "at any moment of any throw, keeping still bears out the forecast and the a
 
     expect sitting.advice_color() == if short == 0 { :green } else { :red }
     expect sitting.playing.round == before.round  // Drawing them changed nothing.
-    if move is :wait { sitting.wait(1) } else { sitting.press(move.keys) }
+    if move is :wait { sitting.wait_beats(1) } else { sitting.press(move.keys) }
   }
 }
 
@@ -506,14 +442,6 @@ fn outcome(lead_in: Str, columns: Int, keys: Str) -> (Bool, game.Phase, Round) {
   _ = sitting.frame()
   sitting.press(keys)
   (sitting.session.has_quit(), sitting.playing.phase, sitting.playing.round)
-}
-
-// Types the keys and then this many presses of Enter in one go, so that only Enter moves the clock.
-fn Sitting.play(edit self, keys: Str, seconds: Size) { @press(keys + "\r".repeat(seconds)) }
-
-fn Sitting.expect_shown(edit self, phrases: [Text]) {
-  screen = @screen()
-  expect has_phrases(screen, phrases)
 }
 
 // Whether `At the roll` is green, and whether it has a tick.
@@ -606,17 +534,17 @@ test "the countdowns are rounded up, and each goes when there's nothing left to 
   sitting.expect_shown(["Rolls in 12s", "Lands in 24s"])
   sitting.press(" ")
   for (beats, roll, landing) in [(3, 12, 24), (1, 11, 23), (43, 1, 13)] {
-    sitting.wait(beats)
+    sitting.wait_beats(beats)
     sitting.expect_shown(["Rolls in {roll}s", "Lands in {landing}s"])
   }
 
   for (beats, landing) in [(1, 12), (47, 1)] {
-    sitting.wait(beats)
+    sitting.wait_beats(beats)
     sitting.expect_shown(["Lands in {landing}s"])
     expect not sitting.screen().contains("Rolls in")
   }
 
-  sitting.wait(1)
+  sitting.wait_beats(1)
   expect not sitting.screen().contains("Lands in")
 }
 
@@ -671,7 +599,7 @@ test "through steps, pauses, wins and losses, the screen has the referee's calls
 test "a head start of 15 gives the fastest throw and no points, and so does the next die" {
   var sitting = Sitting.new(5, head_start: 15)
   for _ in 0..2 {
-    sitting.wait(8)
+    sitting.wait_beats(8)
     sitting.expect_shown(["Streak 15", "Best 15", "Score 0", "High 0", "Pot 0", "Move to start."])
     sitting.expect_shown(["Rolls in 3s", "Lands in 15s"])
     sitting.expect_shown(["Call: 2 on snow", "At the roll: 1", "Optional bonus: +10"])
