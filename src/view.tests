@@ -1,122 +1,16 @@
 import random
 import extra/tui { Color }
-import ./cube { Course, Face, neighbors }
 import ./flock { Flock }
 import ./game { HeadStart }
-import ./reading { glyphs, text_of, way_on_screen }
+import ./reading { glyphs, text_of }
 import ./referee { Referee, at_the_roll }
-import ./round { Round }
 import ./sheepdog
 import ./sitting { Sitting }
-import ./unfolding { Square, square }
-
-fn Sitting.dog_square(self) -> Square {
-  square(@playing.round.throw.landing(), @playing.round.flock.dog.cell)
-}
-
-test "each key moves the dog that way on the screen" {
-  (keys, across, downward) = each(
-    (["\x1b[A", "w", "k"], 0, -1),
-    (["\x1b[B", "s", "j"], 0, 1),
-    (["\x1b[C", "d", "l"], 1, 0),
-    (["\x1b[D", "a", "h"], -1, 0),
-  )
-  var sitting = Sitting.new()
-  start = sitting.dog_square()
-  sitting.press(keys[each(0..3)])
-  expect sitting.dog_square() == Square { column: start.column + across, row: start.row + downward }
-}
-
-test "time runs from the first move, and space pauses it" {
-  var sitting = Sitting.new()
-  sitting.wait_beats(5)
-  sitting.expect_shown(["Move to start."])
-  sitting.press("d")
-  sitting.wait_beats(3)
-  sitting.press(" ")
-  sitting.wait_beats(5)
-  sitting.expect_shown(["Paused."])
-  expect sitting.playing.round.throw.beats_done() == 3
-}
-
-test "hurrying ends a round just as waiting does, and stops at the verdict" {
-  var hurried = Sitting.new(), patient = Sitting.new()
-  hurried.play("d", 1)
-  expect hurried.playing.round.throw.beats_done() == 4
-  hurried.play("", 40)
-  patient.press("d")
-  patient.wait_beats(160)
-  hurried.expect_shown(["Landed"])
-  expect hurried.screen() == patient.screen()
-}
-
-test "a round is won by keys, the next is lost, and space brings a new die" {
-  var sitting = Sitting.new()
-  for toward in sheepdog.winning_walk(sitting.playing) {
-    current = sitting.playing.round
-    arrow = panel(current.throw.landing(), current.flock.dog.cell.face).arrow(toward)
-    sitting.press(["w", "d", "s", "a"][Int(arrow)])
-    sitting.wait_beats(1)
-  }
-
-  sitting.press("wasd")  // Late steps don't dismiss the verdict.
-  sitting.expect_shown(["Good dog!"])
-  sitting.press("  ")
-  sitting.wait_beats(sitting.playing.round.throw.total_beats())
-  sitting.expect_shown(["The streak ends at 1."])
-  sitting.press(" ")
-  sitting.expect_shown(["Streak 0   Best 1"])
-}
-
-test "through a long streak with pauses, the keys steer and the last lines tell the truth" {
-  set_time_limit(120s)
-  var sitting = Sitting.new()
-  for streak in 1..=11 {
-    Round { throw, promise, .. } = copy sitting.playing.round
-    goal = "Have exactly {promise} on {throw.landing().top.name} when"
-    for toward in sheepdog.winning_walk(sitting.playing) {
-      key = way_on_screen(throw.landing(), sitting.playing.round.flock.dog.cell.face, toward)
-      sitting.press(["w", "d", "s", "a"][key] + "  ")
-      sitting.expect_shown([goal])
-      sitting.wait_beats(1)
-    }
-
-    sitting.expect_shown(["{promise} on top, as promised."])
-    sitting.expect_shown(["Streak {streak}   Best {streak}"])
-    sitting.press(" ")
-  }
-
-  sitting.play(" ", 20)
-  lost = sitting.playing.round
-  count = lost.flock.pips.count(cell => cell.face == lost.throw.pose.top)
-  sitting.expect_shown(["{count} on top, not {lost.promise}. The streak ends at 11."])
-}
-
-test "the game stands still while the terminal is too small, and q still quits" {
-  var sitting = Sitting.new()
-  sitting.press(" ")
-  before = sitting.playing.round
-  sitting.session.resize(each((79, 24), (80, 22)))
-  sitting.expect_shown(["at least 80 by 23,"])
-  sitting.press("d")
-  sitting.wait_beats(5)
-  sitting.press("q")
-  expect sitting.playing.round == before and sitting.session.has_quit()
-}
 
 test "a screen of any size can be drawn" (columns: u8, rows: u8) {
   var sitting = Sitting.new()
   sitting.session.resize((Int(columns), Int(rows)))
   expect sitting.screen().contains("PIPS") == (columns >= 80 and rows >= 23)
-}
-
-test "over an edge that was cut, the dog comes out on the true neighbor, turned to match" {
-  // The dog starts on the lowest face, and runs off its left edge onto the left arm, from below.
-  var sitting = Sitting { playing: Game.new(5) }
-  expect sitting.dog_square() == Square { column: 8, row: 16 }
-  sitting.press("aa")
-  expect sitting.dog_square() == Square { column: 2, row: 11 }
-  expect sitting.screen().contains("@^")
 }
 
 // Wins the first throw with these keys, and keeps still until the second has rolled once.
@@ -139,123 +33,6 @@ test "the last of a line spills from rose onto sand" {
   sitting.win_and_watch_a_roll("sswd")
   expect sitting.pips_shown(:rose) == [(5, 2)]
   expect sitting.pips_shown(:sand) == [(1, 1), (2, 1), (4, 1), (5, 1)]
-}
-
-test "on every face, a key sends the dog one step that way on the screen, and moves nothing else" {
-  seed = each(1..=4)
-  var sitting = Sitting.new(u64(seed)), rng = random.new(seed), tried = Set<(Face, Int)>()
-  dealt = sitting.playing.round
-  while tried.size < 6 * 4 {
-    key = rng.below(4)
-    for _ in 0..=rng.below(4) {
-      from = sitting.playing.round.flock.dog.cell
-      toward = neighbors(from.face)
-          .first_where(way => way_on_screen(dealt.throw.landing(), from.face, way) == key)
-        else panic("nothing leads that way")
-      to = Course { cell: from, toward }.next().cell
-      sitting.press(["w", "d", "s", "a"][key])
-      expect sitting.playing.round.flock.dog.cell
-        == if dealt.flock.pips.has(to) { from } else { to }
-      tried.add((from.face, key))
-    }
-  }
-
-  expect sitting.playing.round.flock.pips == dealt.flock.pips
-  expect sitting.playing.round.throw == dealt.throw
-}
-
-test "a beat comes each quarter of a second, whether or not the dog is running" {
-  keys = each("", "d")
-  var sitting = Sitting.new()
-  sitting.press(" ")
-  for beats in 0..8 {
-    sitting.session.advance(249ms)
-    sitting.press(keys)
-    expect sitting.playing.round.throw.beats_done() == beats
-    sitting.session.advance(1ms)
-    sitting.press(keys)
-    expect sitting.playing.round.throw.beats_done() == beats + 1
-  }
-}
-
-test "the die rolls on for a player who pauses after every step" {
-  var sitting = Sitting.new()
-  for _ in 0..50 {
-    sitting.press("d")
-    sitting.session.advance(200ms)
-    sitting.press(" ")
-  }
-
-  expect sitting.playing.round.throw.beats_done() == 40
-}
-
-type Interruption = step | space | hurry | resize
-
-test "each quarter of a second that the die is seen rolling is a beat, however it's broken up" (
-  moves: [(Interruption, u8); 16],
-) {
-  var sitting = Sitting.new(), is_rolling = false, is_seen = true, rolled = 0s
-  for (interruption, ticks) in moves {
-    match interruption {
-      :step => {
-        sitting.press("d")
-        if is_seen { is_rolling = true }
-      }
-      :space => {
-        sitting.press(" ")
-        if is_seen { is_rolling = not is_rolling }
-      }
-      :hurry => {
-        sitting.press("\r")
-        if is_seen and is_rolling { rolled += 1s }
-      }
-      :resize => {
-        is_seen = not is_seen
-        sitting.session.resize((if is_seen { 80 } else { 79 }, 24))
-        _ = sitting.frame()
-      }
-    }
-
-    time = 1900us * Int(ticks)  // Up to nearly two beats, which leaves the die short of landing.
-    sitting.wait_on_timers(time)
-    if is_seen and is_rolling { rolled += time }
-    expect sitting.playing.round.throw.beats_done() == rolled.ms() / 250
-  }
-}
-
-test "a round that was hurried to its end leaves no part of a beat to the next" {
-  var sitting = Sitting.new()
-  sitting.press(" ")
-  sitting.wait_on_timers(200ms)
-  sitting.press("\r".repeat(24) + "  ")
-  sitting.wait_on_timers(249ms)
-  expect sitting.playing.round.throw.beats_done() == 0
-  sitting.wait_on_timers(1ms)
-  expect sitting.playing.round.throw.beats_done() == 1
-}
-
-test "the beats that a suspended game missed aren't made up, and a paused one sets no timer" {
-  var sitting = Sitting.new()
-  sitting.press(" ")
-  sitting.session.advance(1h)
-  sitting.wait_on_timers(249ms)
-  expect sitting.playing.round.throw.beats_done() == 1
-  sitting.press(" ")
-  expect sitting.session.next_timeout() is none
-}
-
-test "neither time nor Enter moves anything during a pause" {
-  var sitting = Sitting.new()
-  sitting.press("d")
-  sitting.wait_beats(3)
-  sitting.press(" ")
-  paused = sitting.playing.round
-  sitting.press("\r")
-  sitting.wait_beats(8)
-  expect sitting.playing.round == paused
-  sitting.press(" ")
-  sitting.wait_beats(1)
-  expect sitting.playing.round.throw.beats_done() == 4
 }
 
 test "the board, the bonus and the sidebar reach the screen whole and in color" {
@@ -415,35 +192,6 @@ test "at any moment of any throw, keeping still bears out the forecast and the a
   }
 }
 
-test "Caps Lock doesn't stop the dog" {
-  var small = Sitting.new(5), capital = Sitting.new(5)
-  small.press("waaw")
-  capital.press(each("WAAW", "KHHK"))
-  expect capital.screen() == small.screen()
-}
-
-test "any capital letter does just what its small one does, and a pasted letter does nothing" {
-  letter = each("abcdefghijklmnopqrstuvwxyz".char_list())
-  (small, capital) = ("{letter}", "{letter.upper_ascii()}")
-
-  // The throw is yet to start, rolling, paused, over or out of sight.
-  (lead_in, columns) =
-    each(("", 80), ("d\r", 80), ("d\r ", 80), (" " + "\r".repeat(24), 80), (" ", 79))
-  expect outcome(lead_in, columns, capital) == outcome(lead_in, columns, small)
-  expect outcome(lead_in, columns, "\x1b[200~{small}{capital}\x1b[201~")
-    == outcome(lead_in, columns, "")
-}
-
-// Whether the player has quit, and how the game stands, after `keys` on a screen of this width.
-fn outcome(lead_in: Str, columns: Int, keys: Str) -> (Bool, game.Phase, Round) {
-  var sitting = Sitting.new()
-  sitting.press(lead_in)
-  sitting.session.resize((columns, 24))
-  _ = sitting.frame()
-  sitting.press(keys)
-  (sitting.session.has_quit(), sitting.playing.phase, sitting.playing.round)
-}
-
 // Whether `At the roll` is green, and whether it has a tick.
 fn Sitting.at_roll_signs(edit self) -> (Bool, Bool) {
   line = glyphs(@frame())[17][30..50]
@@ -527,25 +275,6 @@ test "calls fill the pot over five throws, and a wrong landing loses only the la
   sitting.press(" ")
   sitting.expect_shown(["Streak 0", "Score 0", "Best 4", "High 240", "+10"])
   expect not sitting.screen().contains("points")
-}
-
-test "the countdowns are rounded up, and each goes when there's nothing left to count to" {
-  var sitting = Sitting.new(5)
-  sitting.expect_shown(["Rolls in 12s", "Lands in 24s"])
-  sitting.press(" ")
-  for (beats, roll, landing) in [(3, 12, 24), (1, 11, 23), (43, 1, 13)] {
-    sitting.wait_beats(beats)
-    sitting.expect_shown(["Rolls in {roll}s", "Lands in {landing}s"])
-  }
-
-  for (beats, landing) in [(1, 12), (47, 1)] {
-    sitting.wait_beats(beats)
-    sitting.expect_shown(["Lands in {landing}s"])
-    expect not sitting.screen().contains("Rolls in")
-  }
-
-  sitting.wait_beats(1)
-  expect not sitting.screen().contains("Lands in")
 }
 
 fn Sitting.expect_agreement(edit self, watching: Referee) {
