@@ -1,6 +1,7 @@
 import random
 import ./pose { upright }
 import ./round
+import ./sitting { Sitting }
 import ./throw { Throw }
 
 // A flock whose first pips are at `cells`. The rest are out of the way, against the felt.
@@ -157,6 +158,28 @@ test "a pair that spills before the first of three rolls lands on top" {
   expect flock.pips[..2] == [spot(:rose, 0, 1), spot(:rose, 0, 2)]
   while not throw.has_landed() { round.beat(edit flock, edit throw) }
   expect flock.count_on(throw.pose.top) == 2
+}
+
+// Wins the first throw with these keys, and keeps still until the second has rolled once.
+fn Sitting.win_and_watch_a_roll(edit self, keys: Str) {
+  @win_with(keys)
+  @press(" ")
+  @wait_beats(32)
+  expect @playing.round.throw.rolls_done == 1 and @playing.round.throw.beats_rested == 0
+}
+
+test "both of a pair spill from sand onto mint" {
+  var sitting = Sitting.new(8)
+  sitting.win_and_watch_a_roll("waas")
+  expect sitting.pips_shown(:sand) == [(4, 2), (5, 2)]
+  expect sitting.pips_shown(:mint) == [(4, 5), (5, 1), (5, 2), (5, 3), (5, 4), (5, 5)]
+}
+
+test "the last of a line spills from rose onto sand" {
+  var sitting = Sitting.new(1)
+  sitting.win_and_watch_a_roll("sswd")
+  expect sitting.pips_shown(:rose) == [(5, 2)]
+  expect sitting.pips_shown(:sand) == [(1, 1), (2, 1), (4, 1), (5, 1)]
 }
 
 // All of the pips and the dog, crowded around one corner of the die.

@@ -1,6 +1,7 @@
 import ./cube { Cell }
 import ./pose { upright }
 import ./sheepdog { any_way }
+import ./sitting { Sitting }
 
 fn played_out(take round: Round) -> Round {
   while not round.throw.has_landed() { beat(edit round.flock, edit round.throw) }
@@ -95,4 +96,13 @@ test "at every difficulty, promises stay in reach as the pips bunch up, even if 
     landed = played_out(round)
     (flock, pose) = (landed.flock, landed.throw.pose)
   }
+}
+
+test "the promise is in reach even when most throws would land on a crowded face" {
+  var sitting = Sitting.new(1_494_965)
+  for keys in ["aa\raa\ra\raawww", "s\rw\rw"] { sitting.win_with(keys) }
+
+  sitting.play(" ", 24)
+  landed = sitting.playing.round
+  expect (landed.flock.count_on(landed.throw.pose.top) - landed.promise).abs() == 1
 }

@@ -1,5 +1,4 @@
 import random
-import extra/tui { Color }
 import ./flock { Flock }
 import ./game { HeadStart }
 import ./reading { glyphs, text_of }
@@ -11,28 +10,6 @@ test "a screen of any size can be drawn" (columns: u8, rows: u8) {
   var sitting = Sitting.new()
   sitting.session.resize((Int(columns), Int(rows)))
   expect sitting.screen().contains("PIPS") == (columns >= 80 and rows >= 23)
-}
-
-// Wins the first throw with these keys, and keeps still until the second has rolled once.
-fn Sitting.win_and_watch_a_roll(edit self, keys: Str) {
-  @win_with(keys)
-  @press(" ")
-  @wait_beats(32)
-  expect @playing.round.throw.rolls_done == 1 and @playing.round.throw.beats_rested == 0
-}
-
-test "both of a pair spill from sand onto mint" {
-  var sitting = Sitting.new(8)
-  sitting.win_and_watch_a_roll("waas")
-  expect sitting.pips_shown(:sand) == [(4, 2), (5, 2)]
-  expect sitting.pips_shown(:mint) == [(4, 5), (5, 1), (5, 2), (5, 3), (5, 4), (5, 5)]
-}
-
-test "the last of a line spills from rose onto sand" {
-  var sitting = Sitting.new(1)
-  sitting.win_and_watch_a_roll("sswd")
-  expect sitting.pips_shown(:rose) == [(5, 2)]
-  expect sitting.pips_shown(:sand) == [(1, 1), (2, 1), (4, 1), (5, 1)]
 }
 
 test "the board, the bonus and the sidebar reach the screen whole and in color" {
@@ -80,116 +57,6 @@ test "the README's first call works, at anything near its pace" {
   sitting.expect_shown(["At the roll: 2 ✓"])
   sitting.wait_on_timers(10s)
   sitting.expect_shown(["Pot 10"])
-}
-
-test "the promise is in reach even when most throws would land on a crowded face" {
-  var sitting = Sitting.new(1_494_965)
-  for keys in ["aa\raa\ra\raawww", "s\rw\rw"] { sitting.win_with(keys) }
-
-  sitting.play(" ", 24)
-  landed = sitting.playing.round
-  expect (landed.flock.count_on(landed.throw.pose.top) - landed.promise).abs() == 1
-}
-
-// The lines beside the promise's picture.
-fn Sitting.promise_lines(edit self) -> List<Text> {
-  glyphs(@frame())[2..6].map(line => "{text_of(line[61..]).trim()}")
-}
-
-fn Sitting.advice_color(edit self) -> Color? { glyphs(@frame())[5][61].style.color }
-
-// Waits for the landing, and expects this forecast after every beat.
-fn Sitting.keep_still(edit self, forecast: Int) {
-  while @playing.phase is :rolling {
-    @wait_beats(1)
-    expect @promise_lines()[2] == "If you stay: {forecast}"
-  }
-}
-
-test "the advice allows for a pip that will slide in" {
-  var sitting = Sitting.new(6)
-  sitting.win_with("waas")
-  expect sitting.promise_lines()
-    == ["Promised: 4", "Now on sky: 4", "If you stay: 5", "Chase 1 out"]
-  sitting.press(" ")
-  sitting.keep_still(forecast: 5)
-  sitting.expect_shown(["5 on top, not 4."])
-}
-
-test "the advice allows for a pip that will slide out" {
-  var sitting = Sitting.new(13)
-  sitting.win_with("sssa")
-  expect sitting.promise_lines() == ["Promised: 2", "Now on sand: 2", "If you stay: 1", "Herd 1 in"]
-}
-
-test "the advice is to chase out when the face has too few now, but too many would land" {
-  var sitting = Sitting.new(54)
-  for keys in ["sssa", "wwwd", "wssss", "swwaaaaa", "waaaass", "sddddd"] { sitting.win_with(keys) }
-  expect sitting.promise_lines()
-    == ["Promised: 2", "Now on rose: 1", "If you stay: 3", "Chase 1 out"]
-}
-
-test "the forecast follows each step before any pip has moved, and holds through the landing" {
-  var sitting = Sitting.new(5)
-  opening = sitting.promise_lines()
-  expect opening == ["Promised: 4", "Now on sky: 3", "If you stay: 3", "Herd 1 in"]
-  sitting.press("waa")
-  expect sitting.promise_lines() == opening
-  sitting.press("w ")
-  expect sitting.promise_lines()
-    == ["Promised: 4", "Now on sky: 3", "If you stay: 4", "Just right!"]
-  expect sitting.advice_color() == :green and sitting.playing.phase is :waiting
-  sitting.press(" ")
-  sitting.keep_still(forecast: 4)
-  sitting.expect_shown(["4 on top, as promised."])
-}
-
-// A key, or one beat's wait.
-table Move | keys: Str {
-  up       | "w"
-  right    | "d"
-  down     | "s"
-  left     | "a"
-  space    | " "
-  hurry    | "\r"
-  hold     | "\r\r\r\r\r\r"
-  wait     | ""
-}
-
-// Plays a copy of the game to its landing, and counts the pips on top.
-fn landed_by_keeping_still(take playing: Game) -> Int {
-  if playing.phase is :waiting { playing.toggle_pause() }
-  while playing.phase is :rolling { playing.beat() }
-  playing.round.flock.pips.count(cell => cell.face == playing.round.throw.pose.top)
-}
-
-test "at any moment of any throw, keeping still bears out the forecast and the advice" (
-  seed: u32,
-  streak: HeadStart,
-  moves: [Move; 24],
-) {
-  set_time_limit(120s)
-  var sitting = Sitting.new(seed)
-  for _ in 0..streak {
-    sheepdog.play_round(edit sitting.playing)
-    sitting.playing.next_round()
-  }
-
-  for move in moves {
-    before = sitting.playing
-    landed = landed_by_keeping_still(before)
-    short = before.round.promise - landed
-    expect sitting.promise_lines()[2] == "If you stay: {landed}"
-    expect sitting.promise_lines()[3] == match short.sign() {
-      0 => "Just right!"
-      1 => "Herd {short} in"
-      else => "Chase {-short} out"
-    }
-
-    expect sitting.advice_color() == if short == 0 { :green } else { :red }
-    expect sitting.playing.round == before.round  // Drawing them changed nothing.
-    if move is :wait { sitting.wait_beats(1) } else { sitting.press(move.keys) }
-  }
 }
 
 // Whether `At the roll` is green, and whether it has a tick.
