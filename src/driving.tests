@@ -26,3 +26,8 @@ pub fn open_game(arguments: Str) -> HostProcess {
 pub fn play(pips: HostProcess, moves: [(Str, Size)]) {
   pips.type_text(moves.map(((keys, seconds)) => keys + "\r".repeat(seconds)).join(""))
 }
+
+pub fn win_once_with_seed_5(pips: HostProcess) {
+  play(pips, [("waaw", 24)])
+  expect_shown(pips, ["Streak 1", "Score 10"])
+}

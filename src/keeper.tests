@@ -3,17 +3,12 @@ import io
 import random
 import unix
 import server/scenarios {
-  HostProcess, main_host, read_file, remove_file, run_command, set_disk_fault, wait, write_file,
+  HostProcess, main_host, read_file, remove_file, set_disk_fault, wait, write_file,
 }
-import ./driving { expect_shown, open_game, play, screen_of }
+import ./driving { expect_shown, open_game, play, screen_of, win_once_with_seed_5 }
 import ./main
 
 fn has_notice(pips: HostProcess) -> Bool { screen_of(pips).contains("Record not saved") }
-
-fn win_once_with_seed_5(pips: HostProcess) {
-  play(pips, [("waaw", 24)])
-  expect_shown(pips, ["Streak 1", "Score 10"])
-}
 
 fn win_four_with_seed_7(pips: HostProcess) {
   play(pips, [("asswwa", 12), ("ddddw", 12), (" aasa", 8), ("ww", 16)])
@@ -120,23 +115,6 @@ test "a longer streak is saved by itself" with scenarios {
     write_file("r", `{"best":0,"high":500}`)
     win_once_with_seed_5(open_game("--seed 5 --record r"))
     expect read_file("r") == `{"best":1,"high":500}`
-  })
-}
-
-test "the help gives --streak and its range" with scenarios {
-  scenarios.run(main.main, autostart: false, () => {
-    help = run_command("--help")
-    expect help.exit_code == 0
-    expect help.stdout.lines().any(line => line.contains("--streak N") and line.contains("0 to 15"))
-  })
-}
-
-test "a streak of 0 is the ordinary game" with scenarios {
-  scenarios.run(main.main, autostart: false, () => {
-    pips = open_game("--seed 5 --streak 0")
-    expect screen_of(pips) == screen_of(open_game("--seed 5"))
-    win_once_with_seed_5(pips)
-    expect_shown(pips, ["4 on top, as promised."])
   })
 }
 

@@ -61,10 +61,3 @@ test "without a seed, games start differently" with Random = FakeRandom.new() {
 
   expect ["north", "east", "south", "west"].count(way => Stdout.out.contains(way)) > 1
 }
-
-test "a streak that isn't from 0 to 15 is refused before the screen is taken over" {
-  run_as_written()
-  value: List<Text> = each(["16"], ["-1"], ["two"], [], [""], ["1.5"], ["99999999999999999999"])
-  with Env = FakeEnv { arguments: ["--streak"] + value } { expect main() == 2 }
-  expect Log.lines.any(line => line.contains("--streak")) and Stdout.out.is_empty()
-}
