@@ -31,3 +31,12 @@ pub fn win_once_with_seed_5(pips: HostProcess) {
   play(pips, [("waaw", 24)])
   expect_shown(pips, ["Streak 1", "Score 10"])
 }
+
+// How far across and down the dog is from where it starts with seed 5.
+pub fn dog_offset(pips: HostProcess) -> (Int, Int) {
+  for row, line in screen_of(pips).lines() {
+    if line.char_list().find('@') is some(column) { return (column / 2 - 8, row - 17) }
+  }
+
+  panic("there's no dog")
+}

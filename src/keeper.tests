@@ -10,6 +10,11 @@ import ./main
 
 fn has_notice(pips: HostProcess) -> Bool { screen_of(pips).contains("Record not saved") }
 
+fn quit(pips: HostProcess) {
+  pips.type_text("q")
+  expect pips.wait_for_exit(5s) == 0
+}
+
 fn win_four_with_seed_7(pips: HostProcess) {
   play(pips, [("asswwa", 12), ("ddddw", 12), (" aasa", 8), ("ww", 16)])
   play(pips, [(" aawwaaaaa", 8), ("w", 8), ("ss", 8), (" dd", 21)])
@@ -83,6 +88,32 @@ test "a file that isn't a record is left alone, and the game goes on" with scena
   })
 }
 
+test "once a file that isn't a record is deleted, a win is saved and ends the notice"
+    with scenarios {
+  scenarios.run(main.main, autostart: false, () => {
+    write_file("r", "hello")
+    pips = open_game("--seed 5 --record r")
+    expect has_notice(pips)
+    remove_file("r")
+    win_once_with_seed_5(pips)
+    expect not has_notice(pips) and read_file("r") == `{"best":1,"high":10}`
+  })
+}
+
+test "a record may have 4096 bytes, and a longer file is left alone" with scenarios {
+  (size, best, high, is_refused) = each((4096, 2, 30, false), (4097, 0, 0, true))
+  scenarios.run(main.main, autostart: false, () => {
+    contents = `{"best":2,"high":30}`.pad_end(size)
+    write_file("r", contents)
+    pips = open_game("--seed 5 --record r")
+    expect_shown(pips, ["Best {best}", "High {high}"])
+    expect has_notice(pips) == is_refused
+    win_once_with_seed_5(pips)
+    quit(pips)
+    expect read_file("r") == contents
+  })
+}
+
 test "a record in a missing folder isn't saved, whether Enter or the clock lands the die"
     with scenarios {
   seconds = each(23, 24)
@@ -150,6 +181,16 @@ test "a head start saves just what was earned, beside an ordinary game's record"
   })
 }
 
+test "two wins from a head start of 15 are saved as a streak of 2" with scenarios {
+  scenarios.run(main.main, autostart: false, () => {
+    pips = open_game("--seed 7 --streak 15 --record r")
+    play(pips, [("wwdw", 15), (" wa", 15)])
+    expect_shown(pips, ["Streak 17", "Best 17", "Score 20"])
+    expect read_file("r") == `{"best":2,"high":20}`
+    expect_shown(open_game("--seed 5 --record r"), ["Streak 0", "Best 2", "High 20"])
+  })
+}
+
 test "a kill, a power cut or a bad disk at a landing leaves the old record or the new"
     with scenarios {
   set_time_limit(120s)
@@ -178,11 +219,6 @@ fn win_with_folder_away() -> HostProcess {
   win_once_with_seed_5(pips)
   expect has_notice(pips)
   pips
-}
-
-fn quit(pips: HostProcess) {
-  pips.type_text("q")
-  expect pips.wait_for_exit(5s) == 0
 }
 
 test "a save that failed is tried again on leaving" with scenarios {
@@ -243,6 +279,19 @@ test "with nothing new to save, neither a landing nor leaving writes, even under
     expect has_notice(pips) == starts_with_notice
     quit(pips)
     expect read_file("m/r") is none and main_host().edit_disk(disk => disk.changes_tried) == changes
+  })
+}
+
+test "a record that's deleted after a good save isn't put back" with scenarios {
+  scenarios.run(main.main, autostart: false, () => {
+    pips = open_game("--seed 5 --record r")
+    win_once_with_seed_5(pips)
+    remove_file("r")
+    play(pips, [("  ", 24)])
+    expect_shown(pips, ["5 on top, not 6.", "Best 1", "High 10"])
+    expect not has_notice(pips)
+    quit(pips)
+    expect read_file("r") is none
   })
 }
 

@@ -1,6 +1,6 @@
 // These tests type at the real main, on a simulated machine whose link is slow.
 import server/scenarios { HostProcess, set_disk_fault, wait }
-import ./driving { expect_shown, open_game, screen_of }
+import ./driving { dog_offset, expect_shown, open_game, screen_of }
 import ./main
 
 // Types the keys, with this gap for each `|`, and gives the game a moment to draw.
@@ -11,15 +11,6 @@ fn type_with_gaps(pips: HostProcess, keys: Str, gap: Duration) {
   }
 
   wait(10ms)
-}
-
-// How far across and down the dog is from where it starts with seed 5.
-fn dog_offset(pips: HostProcess) -> (Int, Int) {
-  for row, line in screen_of(pips).lines() {
-    if line.char_list().find('@') is some(column) { return (column / 2 - 8, row - 17) }
-  }
-
-  panic("there's no dog")
 }
 
 fn has_started(pips: HostProcess) -> Bool { not screen_of(pips).contains("Move to start") }
@@ -63,6 +54,16 @@ test "a letter counts as typed after Esc alone, or after a bracket alone" with s
     expect dog_offset(pips) == offset
     type_with_gaps(pips, "\x1b|q", gap)
     expect pips.exit_code() == 0
+  })
+}
+
+test "one piece can finish a key, hold a whole one and begin another" with scenarios {
+  scenarios.run(main.main, autostart: false, () => {
+    (slow, plain) = (open_game("--seed 5"), open_game("--seed 5"))
+    plain.type_text("waaw")
+    type_with_gaps(slow, "w\x1b|[Da\x1b[|A ", 100ms)
+    expect dog_offset(slow) == dog_offset(plain)
+    expect_shown(slow, ["If you stay: 4", "Just right!"])
   })
 }
 

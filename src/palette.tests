@@ -1,8 +1,9 @@
 // These tests read the colors that each kind of terminal is sent.
 import server/scenarios
-import ./driving { expect_shown, frame_of, open_game, play }
+import ./driving { expect_shown, frame_of, open_game, play, screen_of }
 import ./main
 import ./reading { Glyph, as_sent, glyphs }
+import ./sitting { Sitting }
 
 test "with sixteen colors, the edge that leads to plum has plum's own tint" with scenarios {
   scenarios.run(main.main, autostart: false, settings: [each("TERM=xterm", "TERM=linux")], () => {
@@ -22,6 +23,21 @@ test "with sixteen colors, the edge that leads to plum has plum's own tint" with
     plum = glyphs(frame_of(pips))[2][22].style.background
     expect plum == above_mint.style.color
     expect Set.of([snow, plum, rose, mint, sky, sand, felt_now]).size == 7
+  })
+}
+
+test "the screen's text is the same with 256 colors, with sixteen and with none" with scenarios {
+  setting = each("TERM=xterm-256color", "TERM=xterm", "NO_COLOR=1")
+  var expected = Sitting.new(5)
+  opening = expected.screen()
+  expected.play("waaw", 24)
+  landed = expected.screen()
+  scenarios.run(main.main, autostart: false, settings: [setting], () => {
+    pips = open_game("--seed 5")
+    expect screen_of(pips) == opening
+    play(pips, [("waaw", 24)])
+    expect_shown(pips, ["Landed"])
+    expect screen_of(pips) == landed
   })
 }
 

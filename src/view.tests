@@ -1,4 +1,7 @@
 // How the screen is laid out.
+import server/scenarios { start_command, wait }
+import ./driving { dog_offset, expect_shown, screen_of }
+import ./main
 import ./reading { glyphs }
 import ./sitting { Sitting }
 
@@ -6,6 +9,29 @@ test "a screen of any size can be drawn" (columns: u8, rows: u8) {
   var sitting = Sitting.new()
   sitting.session.resize((Int(columns), Int(rows)))
   expect sitting.screen().contains("PIPS") == (columns >= 80 and rows >= 23)
+}
+
+test "a terminal that's narrowed asks for room at once, and the game is back when it's widened"
+    with scenarios {
+  scenarios.run(main.main, autostart: false, () => {
+    pips = start_command("--seed 5", has_terminal: true)
+    pips.resize(80, 23)
+    expect_shown(pips, ["Move to start."])
+    opening = screen_of(pips)
+
+    pips.resize(79, 23)
+    wait(10ms)
+    expect screen_of(pips).trim() == "Make the terminal at least 80 by 23, or press q to quit."
+    pips.type_text("w")
+    wait(10ms)
+
+    pips.resize(80, 23)
+    wait(10ms)
+    expect screen_of(pips) == opening and dog_offset(pips) == (0, 0)
+    pips.type_text("w")
+    wait(10ms)
+    expect dog_offset(pips) == (0, -1)
+  })
 }
 
 test "the board, the bonus and the sidebar reach the screen whole and in color" {
