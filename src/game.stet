@@ -75,7 +75,7 @@ pub type Game {
   // No record comes for free. It takes a kept promise to change one, and its streak never jumps.
   claim every method {
     if old @phase != :kept and @phase == :kept {
-      @record().best <= (old self).record().best + 1
+      @record().most_kept <= (old self).record().most_kept + 1
     } else {
       @record() == (old self).record()
     }
@@ -139,7 +139,7 @@ spec fn is_new_streak(game: Game) -> Bool {
 
 pub fn Game.new(seed: u64, earlier: Record = record.blank, head_start: HeadStart = 0) -> Game {
   claim result.head_start == head_start and is_new_streak(result)
-  claim result.best == max(earlier.best, head_start) and result.record() == earlier
+  claim result.best == max(earlier.most_kept, head_start) and result.record() == earlier
 
   var rng = random.new(seed)
   first = round.deal(edit rng, Flock.new(), upright, head_start)
@@ -149,8 +149,8 @@ pub fn Game.new(seed: u64, earlier: Record = record.blank, head_start: HeadStart
     call: call.make(first),
     head_start,
     streak: head_start,
-    best: max(earlier.best, head_start),
-    most_kept: earlier.best,
+    best: max(earlier.most_kept, head_start),
+    most_kept: earlier.most_kept,
     high: earlier.high,
     rng,
   }
@@ -158,9 +158,9 @@ pub fn Game.new(seed: u64, earlier: Record = record.blank, head_start: HeadStart
 
 // What's to be saved. Skipped throws weren't really played, so they don't count.
 pub fn Game.record(self) -> Record {
-  claim result.best == @most_kept and result.high == @high
+  claim result.most_kept == @most_kept and result.high == @high
 
-  Record { best: @most_kept, high: @high }
+  Record { most_kept: @most_kept, high: @high }
 }
 
 // A step also sets a waiting die rolling.

@@ -85,8 +85,8 @@ test "a new die starts with no points and no row, and the highest score is remem
 test "the record counts the promises that one die kept, whatever its head start" {
   head_start = HeadStart(each(0, 1, 2, 15))
   earlier = each(0, 2, 20)
-  var game = Game.new(1, Record { best: earlier, high: 0 }, head_start)
-  expect game.record() == Record { best: earlier, high: 0 }
+  var game = Game.new(1, Record { most_kept: earlier, high: 0 }, head_start)
+  expect game.record() == Record { most_kept: earlier, high: 0 }
   for (wins, most_wins) in [(0, 0), (1, 1), (3, 3), (2, 3)] {
     for _ in 0..wins {
       sheepdog.play_round(edit game)
@@ -98,13 +98,13 @@ test "the record counts the promises that one die kept, whatever its head start"
     game.restart()
     expect game.streak == head_start and game.points == Points.new()
     expect game.best == max(earlier, head_start + most_wins)
-    expect game.record() == Record { best: max(earlier, most_wins), high: game.high }
+    expect game.record() == Record { most_kept: max(earlier, most_wins), high: game.high }
   }
 }
 
 // This is here since only these tests can give a game a long streak without playing it.
 test "a streak of 999, a score of six digits and their verdict fit the smallest screen" {
-  var game = Game.new(1, Record { best: 999, high: 999_999 })
+  var game = Game.new(1, Record { most_kept: 999, high: 999_999 })
   for _ in 0..99_999 { game.points.win_pot() }
   game.streak = 999
   game.toggle_pause()

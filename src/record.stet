@@ -1,13 +1,17 @@
-// The best streak and the highest score, and the file that keeps them between games.
+// The most promises kept in a row and the highest score, and the file that holds them.
 import io
 import json { Json }
 
 // Neither field has a default, so that some other JSON file isn't taken for a record and replaced.
-pub data Record { best: Size, high: Size }
+pub data Record { most_kept: Size, high: Size }
 
-pub Record is Json { is_saved = true }
+// The file says "best" for `most_kept`. The screen's `Best` differs, as it counts skipped throws.
+pub Record is Json {
+  is_saved = true
+  most_kept as "best"
+}
 
-pub const blank = Record { best: 0, high: 0 }
+pub const blank = Record { most_kept: 0, high: 0 }
 
 // A record is a few dozen bytes, so a file that's larger than this is something else.
 const max_bytes = 4096
@@ -40,19 +44,23 @@ fn raised(contents: [u8]?, reached: Record) -> List<u8> {
     if succeeds and holds(contents, before) {
       any after: Record {
         json.spells(result, after)
-          and is_higher_of(after.best, before.best, reached.best)
+          and is_higher_of(after.most_kept, before.most_kept, reached.most_kept)
           and is_higher_of(after.high, before.high, reached.high)
       }
     }
   }
 
   saved = if contents is some(bytes) { json.decode_saved<Record>(bytes) } else { blank }
-  higher = Record { best: max(saved.best, reached.best), high: max(saved.high, reached.high) }
+  higher = Record {
+    most_kept: max(saved.most_kept, reached.most_kept),
+    high: max(saved.high, reached.high),
+  }
+
   json.encode(higher).into_bytes()
 }
 
 spec fn holds(contents: [u8]?, saved: Record) -> Bool {
-  bytes = contents else return saved.best == 0 and saved.high == 0
+  bytes = contents else return saved.most_kept == 0 and saved.high == 0
   is_utf8(json.unmarked(bytes)) and json.means_as_saved(json.unmarked(bytes), saved)
 }
 
