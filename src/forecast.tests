@@ -1,6 +1,7 @@
 // The forecast and the advice, as the screen shows them.
 import extra/tui { Color }
-import ./game { Game, HeadStart }
+import ./game { Game }
+import ./tally { HeadStart }
 import ./reading { glyphs, text_of }
 import ./sheepdog
 import ./sitting { Sitting }

@@ -8,14 +8,12 @@ import ./points { Points }
 import ./pose { Pose, upright }
 import ./record { Record }
 import ./round { Forecast, Round, has_had_a_beat, is_fair, is_true_of, left_alone }
+import ./tally { HeadStart, Tally }
 import ./throw { is_fresh, is_one_beat_on }
 
 // A round waits until the player is ready, and again while it's paused. When it lands, its promise
 // is either kept or broken.
 pub type Phase = waiting | rolling | kept | broken
-
-// The streak that each new die starts at. From 15 on, throws get no harder.
-pub type HeadStart = Int where 0 <= it <= 15
 
 pub type Game {
   pub readonly round: Round,
@@ -23,27 +21,21 @@ pub type Game {
   pub readonly call: Call?,
   pub readonly outcomes: List<Outcome> = [],  // One for each stop that this throw has left.
   pub readonly phase: Phase = :waiting,
-  pub readonly head_start: HeadStart,
-  pub readonly streak: Size,
-  pub readonly best: Size,
-  pub readonly most_kept: Size,  // Promises in a row. Unlike `best`, it leaves out the head start.
-  pub readonly points: Points = Points.new(),
-  pub readonly high: Size = 0,
+  pub readonly tally: Tally,
   rng: Rng,
 }
   // There's a verdict exactly when the die has landed, and only the pips on top decide it.
   claim (@phase is :kept | :broken) == @round.throw.has_landed()
   claim if @phase is :kept { pips_on_top(@round) == @round.promise }
   claim if @phase is :broken { pips_on_top(@round) != @round.promise }
-  claim @head_start <= @streak <= @best
-  claim every method { @head_start == old @head_start }
+  claim every method { @tally.head_start == old @tally.head_start }
   // Only a new die frees the pips that are against the felt.
   claim every method except [restart] {
     felt_holds(old @round.flock, @round.flock, (old @round.throw.pose).bottom())
   }
   // The streak grows by one for each promise that's kept, and for nothing else.
   claim every method except [restart] {
-    @streak == old @streak + if old @phase != :kept and @phase == :kept { 1 } else { 0 }
+    @tally.streak == old @tally.streak + if old @phase != :kept and @phase == :kept { 1 } else { 0 }
   }
   // The preview and the promise don't change during a round, and nor does its verdict.
   claim every method except [next_round, restart] {
@@ -67,17 +59,16 @@ pub type Game {
       needs_herding(@round) and @phase is not :kept
     }
   }
-  claim every method { @best == max(old @best, @streak) }
-  // The record has the most promises kept in a row. With no head start, that's the best streak.
-  claim @streak - @head_start <= @most_kept <= @best
-  claim every method { @most_kept == max(old @most_kept, @streak - @head_start) }
-  claim if @head_start == 0 { @most_kept == @best }
+  claim every method { @tally.best == max(old @tally.best, @tally.streak) }
+  claim every method {
+    @tally.record.most_kept == max(old @tally.record.most_kept, @tally.streak - @tally.head_start)
+  }
   // No record comes for free. It takes a kept promise to change one, and its streak never jumps.
   claim every method {
     if old @phase != :kept and @phase == :kept {
-      @record().most_kept <= (old self).record().most_kept + 1
+      @tally.record.most_kept <= old @tally.record.most_kept + 1
     } else {
-      @record() == (old self).record()
+      @tally.record == old @tally.record
     }
   }
   // The call is never stale, and each roll judges one.
@@ -94,21 +85,20 @@ pub type Game {
   }
   // The score grows by the pot and 10 more for each promise that's kept, and for nothing else.
   claim every method except [restart] {
-    @points.score
-      == old @points.score
-        + if old @phase != :kept and @phase == :kept { old @points.pot + 10 } else { 0 }
+    @tally.points.score
+      == old @tally.points.score
+        + if old @phase != :kept and @phase == :kept { old @tally.points.pot + 10 } else { 0 }
   }
-  claim every method except [beat, restart] { @points == old @points }
+  claim every method except [beat, restart] { @tally.points == old @tally.points }
   // No points come from nowhere or linger from an earlier throw, so none can be won twice.
   claim if @round.throw.has_landed() {
-    @points.pot == 0
+    @tally.points.pot == 0
   } else {
-    10 * calls_met(@outcomes) <= @points.pot <= 50 * calls_met(@outcomes)
+    10 * calls_met(@outcomes) <= @tally.points.pot <= 50 * calls_met(@outcomes)
   }
-  claim 10 * (@streak - @head_start) <= @points.score <= @high
-  // Skipped throws bring no points.
-  claim if @streak == @head_start { @points.score == 0 }
-  claim every method { @high == max(old @high, @points.score) }
+  claim every method {
+    @tally.record.high == max(old @tally.record.high, @tally.points.score)
+  }
 
 spec fn is_on_course(open: Call?) -> Bool { open is some(made) and made.at_roll == made.wanted }
 
@@ -126,20 +116,20 @@ spec fn is_new_round(game: Game, flock: Flock, pose: Pose) -> Bool {
   game.phase is :waiting
     and game.round.flock == flock
     and is_fresh(game.round.throw, pose)
-    and is_fair(game.round, game.streak)
+    and is_fair(game.round, game.tally.streak)
     and needs_herding(game.round)
     and is_newly_made(game.call)
 }
 
 spec fn is_new_streak(game: Game) -> Bool {
-  game.streak == game.head_start
-    and game.points == Points.new()
+  game.tally.streak == game.tally.head_start
+    and game.tally.points == Points.new()
     and is_new_round(game, Flock.new(), upright)
 }
 
 pub fn Game.new(seed: u64, earlier: Record = record.blank, head_start: HeadStart = 0) -> Game {
-  claim result.head_start == head_start and is_new_streak(result)
-  claim result.best == max(earlier.most_kept, head_start) and result.record() == earlier
+  claim result.tally.head_start == head_start and is_new_streak(result)
+  claim result.tally.best == max(earlier.most_kept, head_start) and result.tally.record == earlier
 
   var rng = random.new(seed)
   first = round.deal(edit rng, Flock.new(), upright, head_start)
@@ -147,20 +137,9 @@ pub fn Game.new(seed: u64, earlier: Record = record.blank, head_start: HeadStart
     round: first,
     forecast: first.forecast(),
     call: call.make(first),
-    head_start,
-    streak: head_start,
-    best: max(earlier.most_kept, head_start),
-    most_kept: earlier.most_kept,
-    high: earlier.high,
+    tally: Tally.new(earlier, head_start),
     rng,
   }
-}
-
-// What's to be saved. Skipped throws weren't really played, so they don't count.
-pub fn Game.record(self) -> Record {
-  claim result.most_kept == @most_kept and result.high == @high
-
-  Record { most_kept: @most_kept, high: @high }
 }
 
 // A step also sets a waiting die rolling.
@@ -218,16 +197,16 @@ pub fn Game.beat(edit self) {
 
   // Only a call or a landing changes the points.
   claim {
-    before = old @points
+    before = old @tally.points
     if @outcomes == old @outcomes + [Outcome.met] {
-      @points.row == before.row + 1 and @points.pot == before.pot + before.call_worth()
+      @tally.points.row == before.row + 1 and @tally.points.pot == before.pot + before.call_worth()
     } else if @outcomes == old @outcomes + [Outcome.missed] {
-      @points.row == 0 and @points.pot == before.pot
+      @tally.points.row == 0 and @tally.points.pot == before.pot
     } else if @phase != old @phase {
-      @points.row == before.row
-        and @points.settled == before.pot + if @phase is :kept { 10 } else { 0 }
+      @tally.points.row == before.row
+        and @tally.points.settled == before.pot + if @phase is :kept { 10 } else { 0 }
     } else {
-      @points == before
+      @tally.points == before
     }
   }
 
@@ -237,7 +216,7 @@ pub fn Game.beat(edit self) {
   if has_rolled and @call is some(due) {
     outcome = due.judge(@round.flock)
     @outcomes.push(outcome)
-    @points.count_call(outcome)
+    @tally.count_call(outcome)
     @call = call.make(@round)
   }
 
@@ -245,14 +224,10 @@ pub fn Game.beat(edit self) {
 
   if @round.flock.count_on(@round.throw.pose.top) == @round.promise {
     @phase = :kept
-    @streak += 1
-    @best = max(@best, @streak)
-    @most_kept = max(@most_kept, @streak - @head_start)
-    @points.win_pot()
-    @high = max(@high, @points.score)
+    @tally.keep_promise()
   } else {
     @phase = :broken
-    @points.lose_pot()
+    @tally.break_promise()
   }
 }
 
@@ -262,7 +237,7 @@ pub fn Game.next_round(edit self) {
 
   claim is_new_round(self, old @round.flock, old @round.throw.pose)
 
-  @round = round.deal(edit @rng, @round.flock, @round.throw.pose, @streak)
+  @round = round.deal(edit @rng, @round.flock, @round.throw.pose, @tally.streak)
   @forecast = @round.forecast()
   (@call, @outcomes) = (call.make(@round), [])
   @phase = :waiting
@@ -272,12 +247,11 @@ pub fn Game.next_round(edit self) {
 pub fn Game.restart(edit self) {
   proved require @phase is :broken
 
-  claim is_new_streak(self) and @best == old @best
+  claim is_new_streak(self) and @tally.best == old @tally.best
 
-  @round = round.deal(edit @rng, Flock.new(), upright, @head_start)
+  @round = round.deal(edit @rng, Flock.new(), upright, @tally.head_start)
   @forecast = @round.forecast()
   (@call, @outcomes) = (call.make(@round), [])
   @phase = :waiting
-  @streak = @head_start
-  @points = Points.new()
+  @tally = @tally.for_new_die()
 }

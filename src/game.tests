@@ -27,7 +27,7 @@ test "a streak lasts until a landing is wrong, and the best one is remembered" {
 
   game.toggle_pause()
   land(edit game)
-  expect game.phase is :broken and game.streak == 2
+  expect game.phase is :broken and game.tally.streak == 2
 
   landed = game.round
   for toward in neighbors(landed.flock.dog.cell.face) { game.walk_dog(toward) }
@@ -36,7 +36,7 @@ test "a streak lasts until a landing is wrong, and the best one is remembered" {
   expect game.phase is :broken and game.round == landed
 
   game.restart()
-  expect game.streak == 0 and game.best == 2 and game.round.flock == Flock.new()
+  expect game.tally.streak == 0 and game.tally.best == 2 and game.round.flock == Flock.new()
 }
 
 test "a dog that takes one step a beat can keep a streak through every difficulty" {
@@ -47,7 +47,7 @@ test "a dog that takes one step a beat can keep a streak through every difficult
     game.next_round()
   }
 
-  expect game.streak == 18
+  expect game.tally.streak == 18
 }
 
 test "a dog that keeps still misses a call at each roll, and the throw goes on" {
@@ -74,19 +74,19 @@ test "a new die starts with no points and no row, and the highest score is remem
     game.next_round()
   }
 
-  score = game.points.score
+  score = game.tally.points.score
   game.toggle_pause()
   land(edit game)
-  expect score >= 50 and game.points.score == score
+  expect score >= 50 and game.tally.points.score == score
   game.restart()
-  expect game.points == Points.new() and game.high == score
+  expect game.tally.points == Points.new() and game.tally.record.high == score
 }
 
 test "the record counts the promises that one die kept, whatever its head start" {
   head_start = HeadStart(each(0, 1, 2, 15))
   earlier = each(0, 2, 20)
   var game = Game.new(1, Record { most_kept: earlier, high: 0 }, head_start)
-  expect game.record() == Record { most_kept: earlier, high: 0 }
+  expect game.tally.record == Record { most_kept: earlier, high: 0 }
   for (wins, most_wins) in [(0, 0), (1, 1), (3, 3), (2, 3)] {
     for _ in 0..wins {
       sheepdog.play_round(edit game)
@@ -96,17 +96,21 @@ test "the record counts the promises that one die kept, whatever its head start"
     game.toggle_pause()
     land(edit game)
     game.restart()
-    expect game.streak == head_start and game.points == Points.new()
-    expect game.best == max(earlier, head_start + most_wins)
-    expect game.record() == Record { most_kept: max(earlier, most_wins), high: game.high }
+    expect game.tally.streak == head_start and game.tally.points == Points.new()
+    expect game.tally.best == max(earlier, head_start + most_wins)
+    expect game.tally.record
+      == Record { most_kept: max(earlier, most_wins), high: game.tally.record.high }
   }
 }
 
 // This is here since only these tests can give a game a long streak without playing it.
 test "a streak of 999, a score of six digits and their verdict fit the smallest screen" {
   var game = Game.new(1, Record { most_kept: 999, high: 999_999 })
-  for _ in 0..99_999 { game.points.win_pot() }
-  game.streak = 999
+  for _ in 0..99_000 {
+    for outcome in [Outcome.met, :missed] { game.tally.count_call(outcome) }
+  }
+
+  for _ in 0..999 { game.tally.keep_promise() }
   game.toggle_pause()
   land(edit game)
 

@@ -5,7 +5,7 @@ import unix { FakeTerminal }
 import server/scenarios { run_command }
 import ./driving { expect_shown, open_game, screen_of, win_once_with_seed_5 }
 import ./flock { Flock }
-import ./game { HeadStart }
+import ./tally { HeadStart }
 import ./main
 import ./sitting { Sitting }
 

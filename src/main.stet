@@ -5,7 +5,8 @@ import screen_io { ScreenIo }
 import settings
 import terminal
 import extra/term_ui as ui
-import ./game { Game, HeadStart }
+import ./game { Game }
+import ./tally { HeadStart }
 import ./keeper { Keeper, Place }
 import ./keyboard
 import ./metronome { Metronome }
@@ -41,13 +42,13 @@ fn run_on_screen(edit app: App, place: Place) -> ui.Ending {
         // A record grows only at a landing, when the clock has stopped, so the screen can wait for
         // the save. It then never shows a record that a kill would lose.
         if was_in_play and draft.playing.round.throw.has_landed() {
-          draft.keeper.keep(place, draft.playing.record())
+          draft.keeper.keep(place, draft.playing.tally.record)
         }
       },
     )
 
     // The keys are still raw here, so a second Ctrl-C can't cut this last try short.
-    as_cleanup(() => app.keeper.keep(place, app.playing.record()))
+    as_cleanup(() => app.keeper.keep(place, app.playing.tally.record))
     left_by
   })
 

@@ -1,6 +1,7 @@
 // Calls and points, as the screen shows them.
 import random
-import ./game { Game, HeadStart }
+import ./game { Game }
+import ./tally { HeadStart }
 import ./reading { glyphs, text_of }
 import ./referee { Referee, at_the_roll }
 import ./sheepdog

@@ -27,7 +27,7 @@ pub fn winning_walk(start: Game) -> List<Face> {
     if trial.flock.count_on(trial.throw.pose.top) == trial.promise { return walk }
   }
 
-  panic("no walk was found after a streak of {start.streak}")
+  panic("no walk was found after a streak of {start.tally.streak}")
 }
 
 pub fn play_round(edit current: Game) {

@@ -3,7 +3,8 @@
 import extra/term_ui as ui
 import extra/tui { Frame }
 import ./cube { Face }
-import ./game { Game, HeadStart }
+import ./game { Game }
+import ./tally { HeadStart }
 import ./metronome { Metronome }
 import ./reading { has_phrases }
 import ./unfolding { panel }

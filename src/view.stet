@@ -8,6 +8,7 @@ import ./game { Game }
 import ./metronome { Metronome }
 import ./palette
 import ./sidebar
+import ./tally { Tally }
 import ./unfolding { Arrow, panel }
 
 // Each press of Enter skips a second, for when the herding is done early.
@@ -87,9 +88,10 @@ fn handle_keys(edit playing: Game) {
 }
 
 fn draw(playing: Game, is_unsaved: Bool, support: ColorSupport) -> Frame {
+  Tally { streak, points, best, record, .. } = playing.tally
   var frame = Frame.new((screen_columns, screen_rows))
   frame.put_frame(0, 1, board.draw(playing.round, support))
-  frame.put_frame(bonus_column, bonus_row, bonus.draw(playing.call, playing.points))
+  frame.put_frame(bonus_column, bonus_row, bonus.draw(playing.call, points))
   frame.put_frame(
     sidebar_column,
     1,
@@ -97,8 +99,8 @@ fn draw(playing: Game, is_unsaved: Bool, support: ColorSupport) -> Frame {
   )
   frame.put(2, 0, "PIPS ON THE MOVE", palette.gold)
   bold = Style { bold: true }
-  frame.put(score_column, 0, "Score {playing.points.score}   High {playing.high}", bold)
-  frame.put(sidebar_column, 0, "Streak {playing.streak}   Best {playing.best}", bold)
+  frame.put(score_column, 0, "Score {points.score}   High {record.high}", bold)
+  frame.put(sidebar_column, 0, "Streak {streak}   Best {best}", bold)
   if is_unsaved {
     frame.put(sidebar_column, 1, "Record not saved", palette.bad)
   }
@@ -106,7 +108,7 @@ fn draw(playing: Game, is_unsaved: Bool, support: ColorSupport) -> Frame {
   (message, style) = status(playing)
   if playing.round.throw.has_landed() {
     fate = if playing.phase is :kept { "won" } else { "lost" }
-    frame.put(2, screen_rows - 3, "{playing.points.settled} points {fate}.", style)
+    frame.put(2, screen_rows - 3, "{points.settled} points {fate}.", style)
   }
 
   frame.put(2, screen_rows - 2, message, style)
@@ -123,6 +125,7 @@ fn status(playing: Game) -> (Text, Style) {
   promise = playing.round.promise
   pen = playing.round.throw.landing().top
   count = playing.round.flock.count_on(pen)
+  streak = playing.tally.streak
   goal = "Have exactly {promise} on {pen.name} when the die lands."
   match playing.phase {
     :waiting if playing.round.throw.beats_done() == 0 =>
@@ -132,7 +135,7 @@ fn status(playing: Game) -> (Text, Style) {
     :kept =>
       ("{count} on top, as promised. Good dog! Press space for the next throw.", palette.good)
     :broken => (
-      "{count} on top, not {promise}. The streak ends at {playing.streak}. Press space for a new die.",
+      "{count} on top, not {promise}. The streak ends at {streak}. Press space for a new die.",
       palette.bad,
     )
   }

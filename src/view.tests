@@ -43,7 +43,7 @@ test "the board, the bonus and the sidebar reach the screen whole and in color" 
   current = sitting.playing.round
   side = sidebar.draw(current, current.forecast(), outcomes: [], support: :ansi256)
   var die = board.draw(current, :ansi256)
-  die.put_frame(29, 14, bonus.draw(sitting.playing.call, sitting.playing.points))
+  die.put_frame(29, 14, bonus.draw(sitting.playing.call, sitting.playing.tally.points))
   for (column, part) in [(left, die), (left + 52, side)] {
     for row, line in glyphs(part) { expect screen[top + row][column..column + line.size] == line }
   }
