@@ -131,15 +131,17 @@ pub fn Game.new(seed: u64, earlier: Record = record.blank, head_start: HeadStart
   claim result.tally.head_start == head_start and is_new_streak(result)
   claim result.tally.best == max(earlier.most_kept, head_start) and result.tally.record == earlier
 
-  var rng = random.new(seed)
-  first = round.deal(edit rng, Flock.new(), upright, head_start)
-  Game {
-    round: first,
-    forecast: first.forecast(),
-    call: call.make(first),
-    tally: Tally.new(earlier, head_start),
-    rng,
-  }
+  deal(random.new(seed), Flock.new(), upright, Tally.new(earlier, head_start))
+}
+
+// A game that's waiting to start a fresh throw, which is as hard as the tally's streak says.
+fn deal(take rng: Rng, flock: Flock, pose: Pose, tally: Tally) -> Game {
+  proved require tally.points.pot == 0
+
+  claim is_new_round(result, flock, pose) and result.tally == tally
+
+  dealt = round.deal(edit rng, flock, pose, tally.streak)
+  Game { round: dealt, forecast: dealt.forecast(), call: call.make(dealt), tally, rng }
 }
 
 // A step also sets a waiting die rolling.
@@ -211,23 +213,30 @@ pub fn Game.beat(edit self) {
   }
 
   if @phase is not :rolling { return }
+  rolls_before = @round.throw.rolls_done
   round.beat(edit @round.flock, edit @round.throw)
-  has_rolled = @round.throw.rolls_done > @outcomes.size
-  if has_rolled and @call is some(due) {
-    outcome = due.judge(@round.flock)
-    @outcomes.push(outcome)
-    @tally.count_call(outcome)
+  if @round.throw.rolls_done > rolls_before and @call is some(due) {
+    judge_call(due, @round.flock, edit @outcomes, edit @tally)
     @call = call.make(@round)
   }
 
-  if not @round.throw.has_landed() { return }
+  if @round.throw.has_landed() { @phase = judge_landing(@round, edit @tally) }
+}
 
-  if @round.flock.count_on(@round.throw.pose.top) == @round.promise {
-    @phase = :kept
-    @tally.keep_promise()
+// These two take fields, since a Game doesn't meet its claims in the middle of a beat.
+fn judge_call(due: Call, flock: Flock, edit outcomes: List<Outcome>, edit tally: Tally) {
+  outcome = due.judge(flock)
+  outcomes.push(outcome)
+  tally.count_call(outcome)
+}
+
+fn judge_landing(landed: Round, edit tally: Tally) -> Phase {
+  if landed.flock.count_on(landed.throw.pose.top) == landed.promise {
+    tally.keep_promise()
+    :kept
   } else {
-    @phase = :broken
-    @tally.break_promise()
+    tally.break_promise()
+    :broken
   }
 }
 
@@ -237,10 +246,7 @@ pub fn Game.next_round(edit self) {
 
   claim is_new_round(self, old @round.flock, old @round.throw.pose)
 
-  @round = round.deal(edit @rng, @round.flock, @round.throw.pose, @tally.streak)
-  @forecast = @round.forecast()
-  (@call, @outcomes) = (call.make(@round), [])
-  @phase = :waiting
+  self = deal(@rng, @round.flock, @round.throw.pose, @tally)
 }
 
 // Starts a new streak with an ordinary die.
@@ -249,9 +255,5 @@ pub fn Game.restart(edit self) {
 
   claim is_new_streak(self) and @tally.best == old @tally.best
 
-  @round = round.deal(edit @rng, Flock.new(), upright, @tally.head_start)
-  @forecast = @round.forecast()
-  (@call, @outcomes) = (call.make(@round), [])
-  @phase = :waiting
-  @tally = @tally.for_new_die()
+  self = deal(@rng, Flock.new(), upright, @tally.for_new_die())
 }
