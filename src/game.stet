@@ -24,19 +24,21 @@ pub type Game {
   pub readonly tally: Tally,
   rng: Rng,
 }
-  // There's a verdict exactly when the die has landed, and only the pips on top decide it.
-  claim (@phase is :kept | :broken) == @round.throw.has_landed()
-  claim if @phase is :kept { pips_on_top(@round) == @round.promise }
-  claim if @phase is :broken { pips_on_top(@round) != @round.promise }
-  claim every method { @tally.head_start == old @tally.head_start }
+  // ## What moves
+  // Within a streak, only a beat moves the pips or the die, and only a step moves the dog.
+  claim every method except [beat, restart] { @round.flock.pips == old @round.flock.pips }
+  claim every method except [beat, next_round, restart] { @round.throw == old @round.throw }
+  claim every method except [walk_dog, restart] { @round.flock.dog == old @round.flock.dog }
   // Only a new die frees the pips that are against the felt.
   claim every method except [restart] {
     felt_holds(old @round.flock, @round.flock, (old @round.throw.pose).bottom())
   }
-  // The streak grows by one for each promise that's kept, and for nothing else.
-  claim every method except [restart] {
-    @tally.streak == old @tally.streak + if old @phase != :kept and @phase == :kept { 1 } else { 0 }
-  }
+
+  // ## The verdict
+  // There's a verdict exactly when the die has landed, and only the pips on top decide it.
+  claim (@phase is :kept | :broken) == @round.throw.has_landed()
+  claim if @phase is :kept { pips_on_top(@round) == @round.promise }
+  claim if @phase is :broken { pips_on_top(@round) != @round.promise }
   // The preview and the promise don't change during a round, and nor does its verdict.
   claim every method except [next_round, restart] {
     @round.promise == old @round.promise
@@ -44,10 +46,8 @@ pub type Game {
       and @round.throw.rolls == old @round.throw.rolls
       and (not (old @round.throw).has_landed() or @phase == old @phase)
   }
-  // Within a streak, only a beat moves the pips or the die, and only a step moves the dog.
-  claim every method except [beat, restart] { @round.flock.pips == old @round.flock.pips }
-  claim every method except [beat, next_round, restart] { @round.throw == old @round.throw }
-  claim every method except [walk_dog, restart] { @round.flock.dog == old @round.flock.dog }
+
+  // ## The forecast
   // The forecast is never stale. In a round only a step changes it, and in the end it comes true.
   claim is_true_of(@forecast, @round)
   claim every method except [walk_dog, next_round, restart] { @forecast == old @forecast }
@@ -59,18 +59,8 @@ pub type Game {
       needs_herding(@round) and @phase is not :kept
     }
   }
-  claim every method { @tally.best == max(old @tally.best, @tally.streak) }
-  claim every method {
-    @tally.record.most_kept == max(old @tally.record.most_kept, @tally.streak - @tally.head_start)
-  }
-  // No record comes for free. It takes a kept promise to change one, and its streak never jumps.
-  claim every method {
-    if old @phase != :kept and @phase == :kept {
-      @tally.record.most_kept <= old @tally.record.most_kept + 1
-    } else {
-      @tally.record == old @tally.record
-    }
-  }
+
+  // ## The call
   // The call is never stale, and each roll judges one.
   claim is_current(@call, @round) and @outcomes.size == @round.throw.rolls_done
   claim every method except [beat, next_round, restart] {
@@ -83,11 +73,21 @@ pub type Game {
       not is_on_course(@call) and calls_met(@outcomes) <= calls_met(old @outcomes)
     }
   }
-  // The score grows by the pot and 10 more for each promise that's kept, and for nothing else.
+
+  // ## The streak
+  // The streak grows by one for each promise that's kept, and for nothing else.
   claim every method except [restart] {
+    @tally.streak == old @tally.streak + if is_win(old @phase, @phase) { 1 } else { 0 }
+  }
+  claim every method { @tally.head_start == old @tally.head_start }
+  claim every method { @tally.best == max(old @tally.best, @tally.streak) }
+
+  // ## The points
+  // The score grows by the pot and 10 more for each kept promise, and for nothing else.
+  claim every method except [restart] {
+    before = old @tally.points
     @tally.points.score
-      == old @tally.points.score
-        + if old @phase != :kept and @phase == :kept { old @tally.points.pot + 10 } else { 0 }
+      == before.score + if is_win(old @phase, @phase) { before.pot + 10 } else { 0 }
   }
   claim every method except [beat, restart] { @tally.points == old @tally.points }
   // No points come from nowhere or linger from an earlier throw, so none can be won twice.
@@ -96,9 +96,25 @@ pub type Game {
   } else {
     10 * calls_met(@outcomes) <= @tally.points.pot <= 50 * calls_met(@outcomes)
   }
+
+  // ## The record
+  // The record rises to the most promises kept in a row, and to the highest score.
+  claim every method {
+    @tally.record.most_kept == max(old @tally.record.most_kept, @tally.streak - @tally.head_start)
+  }
   claim every method {
     @tally.record.high == max(old @tally.record.high, @tally.points.score)
   }
+  // No record comes for free. It takes a kept promise to change one, and its streak never jumps.
+  claim every method {
+    if is_win(old @phase, @phase) {
+      @tally.record.most_kept <= old @tally.record.most_kept + 1
+    } else {
+      @tally.record == old @tally.record
+    }
+  }
+
+spec fn is_win(before: Phase, after: Phase) -> Bool { before != :kept and after == :kept }
 
 spec fn is_on_course(open: Call?) -> Bool { open is some(made) and made.at_roll == made.wanted }
 
