@@ -5,20 +5,23 @@ import ./record { Record }
 pub type Place = file(Path) | practice | homeless
 
 pub type Keeper {
+  place: Place,
   pub readonly saved: Record,  // What was read at the start, or else given to the last good save.
   pub readonly is_unsaved: Bool,
 }
 
 pub fn Keeper.open(place: Place) -> Keeper {
-  :file(path) = place else return Keeper { saved: record.blank, is_unsaved: place is :homeless }
-  saved = record.load(path) catch _ { return Keeper { saved: record.blank, is_unsaved: true } }
-  Keeper { saved, is_unsaved: false }
+  blank = Keeper { place, saved: record.blank, is_unsaved: place is :homeless }
+  :file(path) = place else return blank
+  saved = record.load(path) catch _ { return Keeper { ..blank, is_unsaved: true } }
+  Keeper { ..blank, saved }
 }
 
 // Tries to save `reached` if there's anything new in it. Call this at each landing and on leaving.
-pub fn Keeper.keep(edit self, place: Place, reached: Record) {
+pub fn Keeper.keep(edit self, reached: Record) {
+  claim identical(@place, old @place)
   claim before record.save(_, given) { given == reached }
-  claim if place is :file(_) and reached != old @saved {
+  claim if @place is :file(_) and reached != old @saved {
     record.save called and @is_unsaved != (record.save returned _)
   } else {
     record.save never called and @is_unsaved == old @is_unsaved
@@ -28,7 +31,7 @@ pub fn Keeper.keep(edit self, place: Place, reached: Record) {
   claim @saved == if record.save returned _ { reached } else { old @saved }
 
   if reached == @saved { return }
-  :file(path) = place else return
+  :file(path) = @place else return
   record.save(path, reached) catch _ {
     @is_unsaved = true
     return

@@ -1,5 +1,6 @@
 // Pips on the Move: reads the options, and runs the game on the terminal until the player quits.
 import cli
+import colors { ColorSupport }
 import io
 import screen_io { ScreenIo }
 import settings
@@ -25,32 +26,39 @@ data Options is cli.Cli {
 
 type App { playing: Game, keeper: Keeper, metronome: Metronome = Metronome.new() }
 
+// One pass of the view, with a save if the die lands in it.
+fn App.show(edit self, support: ColorSupport) {
+  was_in_play = not @playing.round.throw.has_landed()
+  view.show(edit @playing, edit @metronome, @keeper.is_unsaved, support)
+
+  // A record grows only at a landing, when the clock has stopped, so the screen can wait for the
+  // save. It then never shows a record that a kill would lose.
+  if was_in_play and @playing.round.throw.has_landed() { @save() }
+}
+
+fn App.save(edit self) { @keeper.keep(@playing.tally.record) }
+
+// Runs the view until the player or a signal ends it, and gives a failed save its last try.
+fn play(edit app: App) -> ui.Ending {
+  support = ScreenIo.palette()
+  ending = keyboard.run(
+    edit app,
+    ui.Options { uses_mouse: false },
+    (edit draft, edit provider) => with ui.View = edit provider { draft.show(support) },
+  )
+
+  // The keys are still raw here, so a second Ctrl-C can't cut this last try short.
+  as_cleanup(() => app.save())
+  ending
+}
+
 // How long the program has to finish after a signal such as SIGTERM.
 const time_to_stop = 5s
 
-// Takes over the terminal, runs the view until it ends, and then puts the terminal back.
-fn run_on_screen(edit app: App, place: Place) -> ui.Ending {
-  (ending, received) = terminal.full_screen(time_to_stop, screen => with ScreenIo = screen.io() {
-    support = ScreenIo.palette()
-    left_by = keyboard.run(
-      edit app,
-      ui.Options { uses_mouse: false },
-      (edit draft, edit provider) => with ui.View = edit provider {
-        was_in_play = not draft.playing.round.throw.has_landed()
-        view.show(edit draft.playing, edit draft.metronome, draft.keeper.is_unsaved, support)
-
-        // A record grows only at a landing, when the clock has stopped, so the screen can wait for
-        // the save. It then never shows a record that a kill would lose.
-        if was_in_play and draft.playing.round.throw.has_landed() {
-          draft.keeper.keep(place, draft.playing.tally.record)
-        }
-      },
-    )
-
-    // The keys are still raw here, so a second Ctrl-C can't cut this last try short.
-    as_cleanup(() => app.keeper.keep(place, app.playing.tally.record))
-    left_by
-  })
+// Takes over the terminal while the game is played, and then puts it back.
+fn run_on_screen(edit app: App) -> ui.Ending {
+  (ending, received) =
+    terminal.full_screen(time_to_stop, screen => with ScreenIo = screen.io() { play(edit app) })
 
   // If a signal stopped the program, it exits by that signal once main has returned.
   if received is some(signal) { Signals.exit_with_signal(signal) }
@@ -66,11 +74,10 @@ fn record_place(options: Options) -> Place {
 
 pub fn main() -> u8 {
   options = cli.read<Options>("pips") catch e { return cli.report(e) }
-  place = record_place(options)
-  opened = Keeper.open(place)
+  opened = Keeper.open(record_place(options))
   seed = options.seed else Random.bytes(8).load_le64(0)
   var app = App { playing: Game.new(seed, opened.saved, options.streak), keeper: opened }
-  ending = run_on_screen(edit app, place) catch e {
+  ending = run_on_screen(edit app) catch e {
     return io.report(1, "pips: can't use the terminal: {e}")
   }
 
