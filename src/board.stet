@@ -1,6 +1,5 @@
 // Draws the unfolded die. The face that will land on top is in the middle, so the picture holds
 // still for a whole round while the slopes and the felt move around it.
-import colors { ColorSupport }
 import extra/tui { Frame, Style }
 import ./cube { Cell, Face, radius }
 import ./palette
@@ -17,11 +16,11 @@ pub const rows = grid_rows
 // From the middle of a face to the gutter around it.
 const to_gutter = radius + 1
 
-pub fn draw(current: Round, support: ColorSupport) -> Frame {
+pub fn draw(current: Round) -> Frame {
   var frame = Frame.new((columns, rows))
   for face in Face.all {
-    draw_cells(edit frame, current, face, support)
-    draw_cut_edges(edit frame, current, face, support)
+    draw_cells(edit frame, current, face)
+    draw_cut_edges(edit frame, current, face)
   }
 
   landing = current.throw.landing()
@@ -38,12 +37,12 @@ fn put(edit frame: Frame, at: Square, text: Str, style: Style) {
   frame.put(at.column * square_width, at.row, text, style)
 }
 
-fn draw_cells(edit frame: Frame, current: Round, face: Face, support: ColorSupport) {
+fn draw_cells(edit frame: Frame, current: Round, face: Face) {
   glare = current.flock.glare().map(away => away.cell)
   for x in -radius..=radius {
     for y in -radius..=radius {
       cell = Cell { face, x, y }
-      (text, style) = appearance(current, cell, glare.has(cell), support)
+      (text, style) = appearance(current, cell, glare.has(cell))
       put(edit frame, square(current.throw.landing(), cell), text, style)
     }
   }
@@ -56,12 +55,7 @@ table dog_picture(facing: Arrow) -> Str {
   :left  => "<@"
 }
 
-fn appearance(
-  current: Round,
-  cell: Cell,
-  is_in_glare: Bool,
-  support: ColorSupport,
-) -> (Text, Style) {
+fn appearance(current: Round, cell: Cell, is_in_glare: Bool) -> (Text, Style) {
   Round { flock, throw, .. } = current
   home = panel(throw.landing(), cell.face)
   if cell == flock.dog.cell {
@@ -69,7 +63,7 @@ fn appearance(
   }
 
   is_pinned = cell.face == throw.pose.bottom()
-  ground = if is_pinned { palette.felt } else { palette.tint(cell.face, support) }
+  ground = if is_pinned { palette.felt } else { palette.tint(cell.face) }
   background = if is_in_glare { palette.glare } else { ground }
   if flock.pips.has(cell) {
     if is_pinned {
@@ -101,14 +95,14 @@ table edge_picture(side: Arrow) -> Str {
 }
 
 // Where the die was cut to unfold it, a stripe shows the tint of the face beyond the edge.
-fn draw_cut_edges(edit frame: Frame, current: Round, face: Face, support: ColorSupport) {
+fn draw_cut_edges(edit frame: Frame, current: Round, face: Face) {
   landing = current.throw.landing()
   home = panel(landing, face)
   for side in Arrow.all {
     beyond = home.toward(side)
     if panel(landing, beyond).middle == home.middle.moved(side, 2 * to_gutter) { continue }
     draw_edge(edit frame, home.middle, side, edge_picture(side), Style {
-      color: palette.tint(beyond, support),
+      color: palette.tint(beyond),
     })
   }
 }

@@ -1,10 +1,16 @@
+import colors { ColorSupport }
 import ./call
 import ./cube { Course, neighbors }
 import ./flock { Flock }
 import ./game { Game }
+import ./palette { Colors, Supported }
 import ./pose { Compass, upright }
 import ./reading { Glyph, as_sent, glyphs, round_in_play, text_of, way_on_screen }
 import ./throw { Throw }
+
+fn drawn(current: Round, support: ColorSupport = :ansi256) -> Frame {
+  with Colors = Supported { level: support } { draw(current) }
+}
 
 test "an ordinary die, unfolded for one roll to the east" {
   current = Round { flock: Flock.new(), throw: Throw.new(upright, [:east], 20), promise: 4 }
@@ -29,7 +35,7 @@ test "an ordinary die, unfolded for one roll to the east" {
                  ╏← · ← · ← ╏
                   sand╍╍╍╍╍╍
     """
-  expect draw(current, :ansi256).text().trim_end() == picture
+  expect drawn(current).text().trim_end() == picture
 }
 
 test "all twenty-one pips are drawn in their places, wherever the dog goes" (
@@ -43,12 +49,12 @@ test "all twenty-one pips are drawn in their places, wherever the dog goes" (
   }
 
   Round { flock, throw, .. } = playing.round
-  picture = draw(playing.round, :ansi256).text()
+  picture = drawn(playing.round).text()
   expect picture.count("●") + picture.count("○") == 21 and picture.count("@") == 1
   for cell in flock.pips {
     at = square(throw.landing(), cell)
-    drawn = picture.lines()[at.row].char_list()[2 * at.column]
-    expect drawn == if cell.face == throw.pose.bottom() { '○' } else { '●' }
+    shown = picture.lines()[at.row].char_list()[2 * at.column]
+    expect shown == if cell.face == throw.pose.bottom() { '○' } else { '●' }
   }
 }
 
@@ -68,7 +74,7 @@ test "the glare is yellow for two cells each way, and other cells have their fac
 ) {
   current = round_in_play(seed, pose)
   Round { flock, throw, .. } = current
-  picture = glyphs(draw(current, support))
+  picture = glyphs(drawn(current, support))
   near = neighbors(flock.dog.cell.face).map(toward => Course { ..flock.dog, toward }.next())
   for cell in all_cells() {
     is_in_sight = near.any(way => way.cell == cell or way.next().cell == cell)
@@ -76,7 +82,7 @@ test "the glare is yellow for two cells each way, and other cells have their fac
     has_pip = flock.pips.has(cell)
 
     // A pinned pip isn't scared, so it isn't lit.
-    var expected = if is_felt { palette.felt } else { palette.tint(cell.face, support) }
+    var expected = if is_felt { palette.felt } else { palette.tint_for(cell.face, support) }
     if is_in_sight and not (is_felt and has_pip) { expected = :numbered(221) }
     if cell == flock.dog.cell { expected = palette.dog.background }
 
@@ -98,9 +104,9 @@ test "the glare shows on sand with sixteen colors, and with none" {
     current.throw.landing(),
     Course { ..current.flock.dog, toward: :sand }.next().next().cell,
   )
-  lit = as_sent(halves(glyphs(draw(current, support)), at), support)
+  lit = as_sent(halves(glyphs(drawn(current, support)), at), support)
   current.flock.walk_dog(:sky)
-  expect lit != as_sent(halves(glyphs(draw(current, support)), at), support)
+  expect lit != as_sent(halves(glyphs(drawn(current, support)), at), support)
 }
 
 test "on any terminal, no cell in the glare looks like one that's out of it" (
@@ -110,7 +116,7 @@ test "on any terminal, no cell in the glare looks like one that's out of it" (
 ) {
   current = round_in_play(seed, pose)
   Round { flock, throw, .. } = current
-  picture = glyphs(draw(current, support))
+  picture = glyphs(drawn(current, support))
   glare = flock.glare().map(away => away.cell)
   var lit = Set<Text>(), unlit = Set<Text>()
   for cell in all_cells() {
@@ -127,7 +133,7 @@ test "in every unfolding, just the cut edges are dashed, in the tint of the face
   support = each(ColorSupport.ansi16, ColorSupport.ansi256)
   throw = Throw.new(Pose { top, east: neighbors(top)[each(0..4)] }, [:east], 20)
   landing = throw.landing()
-  picture = glyphs(draw(Round { flock: Flock.new(), throw, promise: 1 }, support))
+  picture = glyphs(drawn(Round { flock: Flock.new(), throw, promise: 1 }, support))
   var cuts = 0
   for face in Face.all {
     middle = Cell { face, x: 0, y: 0 }
@@ -145,7 +151,7 @@ test "in every unfolding, just the cut edges are dashed, in the tint of the face
         [-2, -1, 0, 1, 2].flat_map(steps => halves(picture, at.moved(arrow, 3).moved(along, steps)))
       dashes = gutter.filter(glyph => glyph.char is '╍' | '╏')
       expect dashes.is_empty() != is_cut
-      expect dashes.all(dash => dash.style.color == palette.tint(beyond.face, support))
+      expect dashes.all(dash => dash.style.color == palette.tint_for(beyond.face, support))
     }
   }
 
@@ -156,7 +162,7 @@ test "in every unfolding, just the cut edges are dashed, in the tint of the face
 test "each face is named, and TOP and FELT follow the die as it rolls" (seed: u32, pose: Pose) {
   current = round_in_play(seed, pose)
   (landing, top) = (current.throw.landing(), current.throw.pose.top)
-  picture = glyphs(draw(current, :ansi256))
+  picture = glyphs(drawn(current))
   for face in Face.all {
     side: Arrow = if face == landing.side(:south) { :down } else { :up }
     gutter = square(landing, Cell { face, x: 0, y: 0 }).moved(side, 3)
@@ -174,7 +180,7 @@ test "the small arrows point the way that a pip would slide, and the dog the way
 ) {
   current = round_in_play(seed, pose)
   Round { flock, throw, .. } = current
-  picture = glyphs(draw(current, :ansi256))
+  picture = glyphs(drawn(current))
   for cell in all_cells() {
     if flock.pips.has(cell) or (cell.face == throw.pose.bottom() and cell != flock.dog.cell) {
       continue
@@ -202,11 +208,11 @@ test "chevrons flank just the called face, wherever it lies, and leave the gold 
     each([:north], [:east], [:south], [:west], [:east, :east], [:east, :east, :east, :east])
   var current = Round { flock: Flock.new(), throw: Throw.new(upright, rolls, 1), promise: 1 }
   while not current.throw.has_landed() {
-    picture = glyphs(draw(current, :ansi256))
+    picture = glyphs(drawn(current))
     called = call.make(current)?.face
     marks = picture.sum(line => line.count(glyph => glyph.char is '»' | '«'))
     expect marks == if called is none { 0 } else { 10 }
-    expect draw(current, :ansi256).text().count("║") == 10
+    expect drawn(current).text().count("║") == 10
     if called is some(face) {
       middle = square(current.throw.landing(), Cell { face, x: 0, y: 0 })
       for (side, char) in [(Arrow.left, '»'), (:right, '«')] {

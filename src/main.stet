@@ -1,6 +1,5 @@
 // Pips on the Move: reads the options, and runs the game on the terminal until the player quits.
 import cli
-import colors { ColorSupport }
 import io
 import screen_io { ScreenIo }
 import settings
@@ -11,6 +10,7 @@ import ./tally { HeadStart }
 import ./keeper { Keeper, Place }
 import ./keyboard
 import ./metronome { Metronome }
+import ./palette { Colors, Supported }
 import ./record
 import ./view
 
@@ -27,9 +27,9 @@ data Options is cli.Cli {
 type App { playing: Game, keeper: Keeper, metronome: Metronome = Metronome.new() }
 
 // One pass of the view, with a save if the die lands in it.
-fn App.show(edit self, support: ColorSupport) {
+fn App.show(edit self) {
   was_in_play = not @playing.round.throw.has_landed()
-  view.show(edit @playing, edit @metronome, @keeper.is_unsaved, support)
+  view.show(edit @playing, edit @metronome, @keeper.is_unsaved)
 
   // A record grows only at a landing, when the clock has stopped, so the screen can wait for the
   // save. It then never shows a record that a kill would lose.
@@ -40,11 +40,11 @@ fn App.save(edit self) { @keeper.keep(@playing.tally.record) }
 
 // Runs the view until the player or a signal ends it, and gives a failed save its last try.
 fn play(edit app: App) -> ui.Ending {
-  support = ScreenIo.palette()
+  colors = Supported { level: ScreenIo.palette() }
   ending = keyboard.run(
     edit app,
     ui.Options { uses_mouse: false },
-    (edit draft, edit provider) => with ui.View = edit provider { draft.show(support) },
+    (edit draft, edit provider) => with ui.View = edit provider, Colors = colors { draft.show() },
   )
 
   // The keys are still raw here, so a second Ctrl-C can't cut this last try short.

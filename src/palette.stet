@@ -20,9 +20,22 @@ pub const called = Style { color: ink, background: :numbered(51), bold: true }
 pub const good = Style { color: :green, bold: true }
 pub const bad = Style { color: :red, bold: true }
 
+// Tells `tint` which colors the terminal has, so that the code which draws needn't pass that down.
+pub port Colors {
+  support() readonly -> ColorSupport
+}
+
+pub data Supported { level: ColorSupport }
+
+pub Supported is Colors {
+  fn support(self) -> ColorSupport { @level }
+}
+
+pub fn tint(face: Face) -> Color { tint_for(face, Colors.support()) }
+
 // A terminal with 16 colors is sent the nearest of those, which for plum would be sky's bright
 // blue. So there it's bright magenta.
-pub table tint(face: Face, support: ColorSupport) -> Color {
+pub table tint_for(face: Face, support: ColorSupport) -> Color {
   :snow | _       => :numbered(255)
   :plum | :ansi16 => :numbered(13)
   :plum | _       => :numbered(183)

@@ -47,7 +47,7 @@ fn swatch(color: Color, support: ColorSupport) -> Text {
 }
 
 fn backgrounds(support: ColorSupport) -> List<Color> {
-  Face.all.map(face => tint(face, support)) + [felt, glare, dog.background]
+  Face.all.map(face => tint_for(face, support)) + [felt, glare, dog.background]
 }
 
 test "the faces, the felt, the glare and the dog each have their own number in the palette" (
@@ -62,18 +62,18 @@ test "with 256 colors or more, the faces, the felt, the glare and the dog all lo
 }
 
 test "with sixteen colors, the glare is sand's yellow" {
-  expect swatch(glare, :ansi16) == swatch(tint(:sand, :ansi16), :ansi16)
+  expect swatch(glare, :ansi16) == swatch(tint_for(:sand, :ansi16), :ansi16)
 }
 
 test "with sixteen colors or more, no two faces share a tint, and none has the felt's" {
   support: ColorSupport = each(:ansi16, :ansi256, :true_color)
-  grounds = Face.all.map(face => tint(face, support)) + [felt]
+  grounds = Face.all.map(face => tint_for(face, support)) + [felt]
   expect Set.of(grounds.map(ground => swatch(ground, support))).size == 7
 }
 
 test "with sixteen colors or more, the pips, the dog and the glare's marks show on every face" {
   support: ColorSupport = each(:ansi16, :ansi256, :true_color)
-  ground = tint(each(Face.all), support)
+  ground = tint_for(each(Face.all), support)
   for (mark, behind) in [
     (ink, ground),
     (faint_ink, ground),

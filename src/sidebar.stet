@@ -1,6 +1,5 @@
 // Draws what's coming: the promise, the forecast, the time that's left and the die's path along the
 // table.
-import colors { ColorSupport }
 import extra/tui { Color, Frame, Style }
 import ./call { Outcome }
 import ./palette
@@ -17,17 +16,12 @@ const table_rows = 10
 const tile_columns = 5
 const tile_rows = 2
 
-pub fn draw(
-  current: Round,
-  forecast: Forecast,
-  outcomes: [Outcome],
-  support: ColorSupport,
-) -> Frame {
+pub fn draw(current: Round, forecast: Forecast, outcomes: [Outcome]) -> Frame {
   var frame = Frame.new((columns, rows))
-  draw_promise(edit frame, 1, current, forecast, support)
+  draw_promise(edit frame, 1, current, forecast)
   draw_time(edit frame, 6, current.throw)
   draw_countdowns(edit frame, 8, current.throw)
-  frame.put_frame(0, 9, draw_table(current.throw, outcomes, support))
+  frame.put_frame(0, 9, draw_table(current.throw, outcomes))
   frame
 }
 
@@ -40,15 +34,9 @@ table face_picture(number: Promise) -> [Str; 3] {
   6 => ["●   ●", "●   ●", "●   ●"]
 }
 
-fn draw_promise(
-  edit frame: Frame,
-  row: Int,
-  current: Round,
-  forecast: Forecast,
-  support: ColorSupport,
-) {
+fn draw_promise(edit frame: Frame, row: Int, current: Round, forecast: Forecast) {
   pen = current.throw.landing().top
-  tinted = Style { color: palette.ink, background: palette.tint(pen, support) }
+  tinted = Style { color: palette.ink, background: palette.tint(pen) }
   for at, line in face_picture(current.promise) { frame.put(0, row + at, " {line} ", tinted) }
 
   frame.put(9, row, "Promised: {current.promise}", palette.gold)
@@ -116,7 +104,7 @@ table outcome_mark(outcome: Outcome) -> (Str, Color) {
 }
 
 // The table from above. Each tile is a place where the die rests, named for the face then on top.
-fn draw_table(throw: Throw, outcomes: [Outcome], support: ColorSupport) -> Frame {
+fn draw_table(throw: Throw, outcomes: [Outcome]) -> Frame {
   var frame = Frame.new((columns, table_rows))
   for row in 0..table_rows {
     frame.put(0, row, " ".repeat(columns), Style { background: palette.felt })
@@ -134,7 +122,7 @@ fn draw_table(throw: Throw, outcomes: [Outcome], support: ColorSupport) -> Frame
   top = (table_rows - (end.row + 1) * tile_rows) / 2
   for stop, place in path {
     (column, row) = (left + place.column * tile_columns, top + place.row * tile_rows)
-    draw_tile(edit frame, column, row, throw, stop, support)
+    draw_tile(edit frame, column, row, throw, stop)
     if outcomes.get(stop) is some(outcome) {
       (mark, color) = outcome_mark(outcome)
       frame.put(column + 1, row + 1, mark, Style { color, background: palette.felt, bold: true })
@@ -144,19 +132,12 @@ fn draw_table(throw: Throw, outcomes: [Outcome], support: ColorSupport) -> Frame
   frame
 }
 
-fn draw_tile(
-  edit frame: Frame,
-  column: Int,
-  row: Int,
-  throw: Throw,
-  stop: Size,
-  support: ColorSupport,
-) {
+fn draw_tile(edit frame: Frame, column: Int, row: Int, throw: Throw, stop: Size) {
   face = throw.preview(stop).top
   style = if stop < throw.rolls_done {
     Style { color: palette.faint_ink, background: palette.felt }
   } else {
-    Style { color: palette.ink, background: palette.tint(face, support) }
+    Style { color: palette.ink, background: palette.tint(face) }
   }
 
   onward = if throw.rolls.get(stop) is some(way) { arrow_for(way).symbol } else { "★" }

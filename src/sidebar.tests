@@ -1,10 +1,14 @@
+import colors { ColorSupport }
 import random
 import ./flock { Flock }
+import ./palette { Colors, Supported }
 import ./pose { Pose, upright }
 import ./reading { glyphs, round_in_play, text_of }
 
+with Colors = Supported { level: :ansi256 }
+
 fn drawn(current: Round, support: ColorSupport = :ansi256) -> Frame {
-  draw(current, current.forecast(), outcomes: [], support: support)
+  with Colors = Supported { level: support } { draw(current, current.forecast(), outcomes: []) }
 }
 
 fn sample(beats: Int) -> Text {
@@ -31,10 +35,7 @@ test "the path runs east and then north, and marks where the die is" {
 test "each judged stop is marked under its name" {
   var throw = Throw.new(upright, [:east, :north], 1)
   for _ in 0..2 { throw.beat() }
-  path = draw_table(throw, [:met, :missed], :ansi256)
-    .text()
-    .lines()[5..7]
-    .map(line => "{line.trim_end()}")
+  path = draw_table(throw, [:met, :missed]).text().lines()[5..7].map(line => "{line.trim_end()}")
   expect path == ["         snow mint", "         ✓→   ✗↑"]
 }
 
@@ -68,7 +69,7 @@ test "at any moment, it gives the promise, the face that will really land, and t
 test "every throw fits on the table" (seed: u32, streak: u8) {
   var rng = random.new(seed)
   dealt = round.deal(edit rng, Flock.new(), upright, streak).throw
-  picture = draw_table(dealt, outcomes: [], support: :ansi256).text()
+  picture = draw_table(dealt, outcomes: []).text()
   expect Arrow.all.sum(arrow => picture.count(arrow.symbol)) == dealt.rolls.size
   expect picture.count("★") == 1
 }
@@ -87,7 +88,7 @@ test "from the marked tile on, the die rolls just as the path shows" (
     before = current.throw.pose
     name = picture[row - 1][column..column + 5]
     expect text_of(name).trim() == before.top.name
-    expect name.all(glyph => glyph.style.background == palette.tint(before.top, support))
+    expect name.all(glyph => glyph.style.background == palette.tint_for(before.top, support))
 
     while current.throw.pose == before and not current.throw.has_landed() { current.throw.beat() }
     mark = picture[row][column + 2].char
@@ -134,7 +135,7 @@ test "the promise's picture has the tint of the face that will land on top" (
   support: ColorSupport,
 ) {
   current = round_in_play(seed, pose)
-  tint = palette.tint(current.throw.landing().top, support)
+  tint = palette.tint_for(current.throw.landing().top, support)
   for line in glyphs(drawn(current, support))[1..4] {
     expect line[..7].all(glyph => glyph.style.background == tint)
   }

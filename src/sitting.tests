@@ -6,6 +6,7 @@ import ./cube { Face }
 import ./game { Game }
 import ./tally { HeadStart }
 import ./metronome { Metronome }
+import ./palette { Colors, Supported }
 import ./reading { has_phrases }
 import ./unfolding { panel }
 import ./view
@@ -26,8 +27,9 @@ pub fn Sitting.new(seed: u64 = 1, head_start: HeadStart = 0) -> Sitting {
 
 // Runs the view, which handles any keys and timers that are due, and returns what it drew.
 pub fn Sitting.frame(edit self) -> Frame {
-  @session.render((edit provider) => with ui.View = edit provider {
-    view.show(edit @playing, edit @metronome, @is_unsaved, support: :ansi256)
+  colors = Supported { level: :ansi256 }
+  @session.render((edit provider) => with ui.View = edit provider, Colors = colors {
+    view.show(edit @playing, edit @metronome, @is_unsaved)
   })
 }
 

@@ -1,5 +1,4 @@
 // What the screen shows, and what each key does.
-import colors { ColorSupport }
 import extra/term_ui as ui
 import extra/tui { Frame, Key, Style }
 import ./board
@@ -35,12 +34,7 @@ fn is_typed(key: Key) -> Bool {
   ui.is_pressed(key) or (key is :char(letter) and ui.is_pressed(:char(letter.upper_ascii())))
 }
 
-pub fn show(
-  edit playing: Game,
-  edit metronome: Metronome,
-  is_unsaved: Bool,
-  support: ColorSupport,
-) {
+pub fn show(edit playing: Game, edit metronome: Metronome, is_unsaved: Bool) {
   if is_typed(:char('q')) { ui.quit() }
   ui.with_size((columns, rows) => {
     // The game stands still while it can't be seen.
@@ -60,7 +54,7 @@ pub fn show(
       frame.put_frame(
         (columns - screen_columns) / 2,
         (rows - screen_rows) / 2,
-        draw(playing, is_unsaved, support),
+        draw(playing, is_unsaved),
       )
     })
   })
@@ -87,15 +81,15 @@ fn handle_keys(edit playing: Game) {
   }
 }
 
-fn draw(playing: Game, is_unsaved: Bool, support: ColorSupport) -> Frame {
+fn draw(playing: Game, is_unsaved: Bool) -> Frame {
   Tally { streak, points, best, record, .. } = playing.tally
   var frame = Frame.new((screen_columns, screen_rows))
-  frame.put_frame(0, 1, board.draw(playing.round, support))
+  frame.put_frame(0, 1, board.draw(playing.round))
   frame.put_frame(bonus_column, bonus_row, bonus.draw(playing.call, points))
   frame.put_frame(
     sidebar_column,
     1,
-    sidebar.draw(playing.round, playing.forecast, playing.outcomes, support),
+    sidebar.draw(playing.round, playing.forecast, playing.outcomes),
   )
   frame.put(2, 0, "PIPS ON THE MOVE", palette.gold)
   bold = Style { bold: true }

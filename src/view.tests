@@ -2,8 +2,11 @@
 import server/scenarios { start_command, wait }
 import ./driving { dog_offset, expect_shown, screen_of }
 import ./main
+import ./palette { Colors, Supported }
 import ./reading { glyphs }
 import ./sitting { Sitting }
+
+with Colors = Supported { level: :ansi256 }
 
 test "a screen of any size can be drawn" (columns: u8, rows: u8) {
   var sitting = Sitting.new()
@@ -41,8 +44,8 @@ test "the board, the bonus and the sidebar reach the screen whole and in color" 
   sitting.play("dd", 2)
   screen = glyphs(sitting.frame())
   current = sitting.playing.round
-  side = sidebar.draw(current, current.forecast(), outcomes: [], support: :ansi256)
-  var die = board.draw(current, :ansi256)
+  side = sidebar.draw(current, current.forecast(), outcomes: [])
+  var die = board.draw(current)
   die.put_frame(29, 14, bonus.draw(sitting.playing.call, sitting.playing.tally.points))
   for (column, part) in [(left, die), (left + 52, side)] {
     for row, line in glyphs(part) { expect screen[top + row][column..column + line.size] == line }
@@ -51,8 +54,8 @@ test "the board, the bonus and the sidebar reach the screen whole and in color" 
 
 test "the bonus hides nothing of the die" (seed: u64) {
   playing = Game.new(seed)
-  screen = glyphs(draw(playing, is_unsaved: false, support: :ansi256))
-  for row, line in glyphs(board.draw(playing.round, :ansi256)) {
+  screen = glyphs(draw(playing, is_unsaved: false))
+  for row, line in glyphs(board.draw(playing.round)) {
     for column, glyph in line { expect glyph.char == ' ' or screen[row + 1][column] == glyph }
   }
 }
