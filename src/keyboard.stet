@@ -16,8 +16,15 @@ const escape: u8 = 0x1b
 // One read and what was left unfinished before it both fit in the 4096 that `ui.run` asks for.
 const max_read_bytes = 2048
 
+// How many reads' worth of keys may wait while the screen is busy, as in a save. The number only
+// limits memory. If the queue fills, `gather_keys` waits for room, and no key is lost.
+const max_waiting_reads = 64
+
+// The queue that carries whole keys from the task that reads the terminal to the library's task.
+// Tasks can't edit one variable, so the queue is behind a shared port, which both of them can call.
 shared port Typed = queue.Queue<List<u8>> { handle }
 
+// The functions of `queue` reach a queue through a function like this one.
 fn typed(take request: queue.Request<List<u8>>) -> queue.Response<List<u8>> {
   Typed.handle(request)
 }
@@ -32,6 +39,9 @@ WholeKeys is ScreenIo {
     match take queue.pop(typed) {
       :ok(keys) => :bytes(keys)
       :done => :closed
+
+      // `pop` gives up only if this task was canceled or its time ran out. A provider answers
+      // `:canceled` to both, and Stet turns that into `:timed_out` if it was the time.
       :not_yet => :canceled
     }
   }
@@ -46,7 +56,7 @@ pub fn run<S: Copy + Owned>(
   options: ui.Options,
   view: concurrent fn(edit S, edit ui.ViewProvider),
 ) -> ui.Ending {
-  with Typed = queue.Queue<List<u8>>.new(64) {
+  with Typed = queue.Queue<List<u8>>.new(max_waiting_reads) {
     tasks.cancel_when(
       () => with ScreenIo = WholeKeys {} { ui.run(edit state, options, view) },
       () => {
