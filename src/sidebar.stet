@@ -9,19 +9,27 @@ import ./throw { Throw }
 import ./unfolding { Arrow, Square }
 
 const columns = 27
-const rows = 19
 
 // The table has room for the five resting places of the longest throw.
 const table_rows = 10
 const tile_columns = 5
 const tile_rows = 2
 
+// This row is left blank, for the `Record not saved` that `view.draw` may write over it.
+pub const notice_row = 0
+
+const promise_row = notice_row + 1
+const time_row = promise_row + 5    // The promise has four lines, and then there's a gap.
+const countdown_row = time_row + 2  // The time has the next event and the bar.
+const table_row = countdown_row + 1
+const rows = table_row + table_rows
+
 pub fn draw(current: Round, forecast: Forecast, outcomes: [Outcome]) -> Frame {
   var frame = Frame.new((columns, rows))
-  draw_promise(edit frame, 1, current, forecast)
-  draw_time(edit frame, 6, current.throw)
-  draw_countdowns(edit frame, 8, current.throw)
-  frame.put_frame(0, 9, draw_table(current.throw, outcomes))
+  draw_promise(edit frame, promise_row, current, forecast)
+  draw_time(edit frame, time_row, current.throw)
+  draw_countdowns(edit frame, countdown_row, current.throw)
+  frame.put_frame(0, table_row, draw_table(current.throw, outcomes))
   frame
 }
 

@@ -140,3 +140,7 @@ test "the promise's picture has the tint of the face that will land on top" (
     expect line[..7].all(glyph => glyph.style.background == tint)
   }
 }
+
+test "the row for the notice is left blank" (seed: u32, pose: Pose) {
+  expect drawn(round_in_play(seed, pose)).text().lines()[notice_row].is_blank()
+}

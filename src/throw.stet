@@ -4,7 +4,7 @@
 // the last one before it counts as landed.
 import ./pose { Compass, Pose }
 
-const beats_per_second = 4
+pub const beats_per_second = 4
 
 // The die leans into a roll for the last few beats before it.
 const lean_beats = 8

@@ -8,13 +8,15 @@ import ./metronome { Metronome }
 import ./palette
 import ./sidebar
 import ./tally { Tally }
+import ./throw { beats_per_second }
 import ./unfolding { Arrow, panel }
 
 // Each press of Enter skips a second, for when the herding is done early.
-const hurry_beats = 4
+const hurry_beats = beats_per_second
 
 const screen_columns = 80
 const screen_rows = 23
+const body_row = 1  // The die and the sidebar start below the title.
 const sidebar_column = board.columns + 2
 const score_column = 23
 
@@ -84,11 +86,11 @@ fn handle_keys(edit playing: Game) {
 fn draw(playing: Game, is_unsaved: Bool) -> Frame {
   Tally { streak, points, best, record, .. } = playing.tally
   var frame = Frame.new((screen_columns, screen_rows))
-  frame.put_frame(0, 1, board.draw(playing.round))
+  frame.put_frame(0, body_row, board.draw(playing.round))
   frame.put_frame(bonus_column, bonus_row, bonus.draw(playing.call, points))
   frame.put_frame(
     sidebar_column,
-    1,
+    body_row,
     sidebar.draw(playing.round, playing.forecast, playing.outcomes),
   )
   frame.put(2, 0, "PIPS ON THE MOVE", palette.gold)
@@ -96,7 +98,7 @@ fn draw(playing: Game, is_unsaved: Bool) -> Frame {
   frame.put(score_column, 0, "Score {points.score}   High {record.high}", bold)
   frame.put(sidebar_column, 0, "Streak {streak}   Best {best}", bold)
   if is_unsaved {
-    frame.put(sidebar_column, 1, "Record not saved", palette.bad)
+    frame.put(sidebar_column, body_row + sidebar.notice_row, "Record not saved", palette.bad)
   }
 
   (message, style) = status(playing)
