@@ -1,5 +1,5 @@
 // A throw, the flock that rides it and the number that's promised for its landing.
-part fairness
+part fairness, keeping_still
 
 import random { Rng }
 import ./flock { Flock, felt_holds, has_fled, has_slid }
@@ -27,8 +27,7 @@ table difficulty(streak: Size) -> Difficulty {
 
 // Makes up the round that follows a streak of this length.
 pub fn deal(edit rng: Rng, flock: Flock, pose: Pose, streak: Size) -> Round {
-  claim result.flock == flock and result.throw.pose == pose and not result.throw.has_landed()
-  claim is_fresh(result.throw, pose) and is_fair(result, streak)
+  claim result.flock == flock and is_fresh(result.throw, pose) and is_fair(result, streak)
 
   level = difficulty(streak)
   var throw = choose_throw(edit rng, pose, level)

@@ -122,7 +122,6 @@ pub fn Throw.lean(self) -> Compass? {
 pub fn Throw.beat(edit self) {
   require not @has_landed()
 
-  claim @start == old @start and @rolls == old @rolls
   claim @beats_done() == (old self).beats_done() + 1 and @total_beats() == (old self).total_beats()
   claim @has_landed() == (@beats_done() == @total_beats())
   claim is_one_beat_on(old self, self)
