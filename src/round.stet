@@ -44,7 +44,26 @@ fn is_crowded(flock: Flock, throw: Throw, level: Difficulty) -> Bool {
   idle_count(flock, throw) > 6 + level.reach
 }
 
+spec fn could_be_dealt(throw: Throw, pose: Pose, level: Difficulty) -> Bool {
+  is_fresh(throw, pose)
+    and throw.rest_beats == level.rest_beats
+    and throw.rolls.size == level.rolls
+    and not doubles_back(throw.rolls)
+}
+
 fn uncrowded_throws(flock: Flock, pose: Pose, level: Difficulty) -> List<Throw> {
+  claim every throw in result {
+    could_be_dealt(throw, pose, level)
+      and left_alone(flock, throw) is some(idle)
+      and idle <= 6 + level.reach
+  }
+
+  claim every throw: Throw {
+    if result.is_empty() and could_be_dealt(throw, pose, level) {
+      left_alone(flock, throw) is some(idle) and idle > 6 + level.reach
+    }
+  }
+
   all_rolls(level.rolls)
     .map(rolls => Throw.new(pose, rolls, level.rest_beats))
     .filter(throw => not is_crowded(flock, throw, level))
