@@ -1,10 +1,10 @@
 // The forecast and the advice, as the screen shows them.
 import extra/tui { Color }
 import ./game { Game }
-import ./tally { HeadStart }
 import ./reading { glyphs, text_of }
 import ./sheepdog
 import ./sitting { Sitting }
+import ./tally { HeadStart }
 
 // The lines beside the promise's picture.
 fn Sitting.promise_lines(edit self) -> List<Text> {

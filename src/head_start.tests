@@ -5,9 +5,9 @@ import unix { FakeTerminal }
 import server/scenarios { run_command }
 import ./driving { expect_shown, open_game, screen_of, win_once_with_seed_5 }
 import ./flock { Flock }
-import ./tally { HeadStart }
 import ./main
 import ./sitting { Sitting }
+import ./tally { HeadStart }
 
 test "the help gives --streak and its range" with scenarios {
   scenarios.run(main.main, autostart: false, () => {

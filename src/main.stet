@@ -6,12 +6,12 @@ import settings
 import terminal
 import extra/term_ui as ui
 import ./game { Game }
-import ./tally { HeadStart }
 import ./keeper { Keeper, Place }
 import ./keyboard
 import ./metronome { Metronome }
 import ./palette { Colors, Supported }
 import ./record
+import ./tally { HeadStart }
 import ./view
 
 // Nothing else writes a file, so nothing can lower a saved record.

@@ -1,11 +1,11 @@
 // Calls and points, as the screen shows them.
 import random
 import ./game { Game }
-import ./tally { HeadStart }
 import ./reading { glyphs, text_of }
 import ./referee { Referee, at_the_roll }
 import ./sheepdog
 import ./sitting { Sitting }
+import ./tally { HeadStart }
 
 // Whether `At the roll` is green, and whether it has a tick.
 fn Sitting.at_roll_signs(edit self) -> (Bool, Bool) {

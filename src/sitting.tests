@@ -4,10 +4,10 @@ import extra/term_ui as ui
 import extra/tui { Frame }
 import ./cube { Face }
 import ./game { Game }
-import ./tally { HeadStart }
 import ./metronome { Metronome }
 import ./palette { Colors, Supported }
 import ./reading { has_phrases }
+import ./tally { HeadStart }
 import ./unfolding { panel }
 import ./view
 
