@@ -1,6 +1,14 @@
 // The examples in README.md.
 import ./sitting { Sitting }
 
+const readme: [u8] = embed "../README.md"
+
+test "the README shows the screen that its first game opens on" {
+  var sitting = Sitting.new(5)
+  indented = sitting.screen().trim_end().lines().map(line => "{"    {line}".trim_end()}\n")
+  expect readme.contains(indented.join(""))
+}
+
 test "the README's first win works" {
   var sitting = Sitting.new(5)
   for key in ["\x1b[C", "\x1b[A", "\x1b[A"] {
